@@ -1,0 +1,66 @@
+// What a cat can do with its body, and what each gesture promises.
+
+pub type Part = ears | tail | eyes
+
+// What a cat finally does, when the talking is over.
+pub type Conduct = yield | hold | push
+
+// A gesture promises one conduct, or else just peace, which is anything but a push.
+pub type Promise = conduct(Conduct) | peace
+
+pub table Gesture | part: Part | promise: Promise {
+  aside           | :ears      | :conduct(:yield)
+  forward         | :ears      | :conduct(:hold)
+  flat            | :ears      | :conduct(:push)
+  low             | :tail      | :conduct(:yield)
+  wrapped         | :tail      | :conduct(:hold)
+  lashing         | :tail      | :conduct(:push)
+  up              | :tail      | :peace
+  away            | :eyes      | :conduct(:yield)
+  narrowed        | :eyes      | :conduct(:hold)
+  staring         | :eyes      | :conduct(:push)
+  blink           | :eyes      | :peace
+}
+
+pub fn Gesture.label(self) -> Text {
+  if self is :blink { "slow blink" } else { "{@part.name} {@name}" }
+}
+
+// A part that's none is relaxed, and says nothing.
+pub data Pose { ears: Gesture? = none, tail: Gesture? = none, eyes: Gesture? = none }
+
+pub fn Pose.at(self, part: Part) -> Gesture? {
+  match part {
+    :ears => @ears
+    :tail => @tail
+    :eyes => @eyes
+  }
+}
+
+pub fn Pose.set(edit self, gesture: Gesture) { @put(gesture.part, gesture) }
+
+pub fn Pose.relax(edit self, part: Part) { @put(part, none) }
+
+fn Pose.put(edit self, part: Part, gesture: Gesture?) {
+  match part {
+    :ears => @ears = gesture
+    :tail => @tail = gesture
+    :eyes => @eyes = gesture
+  }
+}
+
+pub fn Pose.gestures(self) -> List<Gesture> { Part.all.filter_map(part => @at(part)) }
+
+pub fn Pose.label(self) -> Text {
+  Part.all.map(part => @at(part)?.label() else "{part.name} relaxed").join(", ")
+}
+
+test "each part is set on its own" {
+  var pose = Pose {}
+  pose.set(:flat)
+  pose.set(:blink)
+  pose.set(:aside)
+  expect pose.label() == "ears aside, tail relaxed, slow blink"
+  pose.relax(:ears)
+  expect pose.gestures() == [:blink]
+}
