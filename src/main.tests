@@ -8,7 +8,10 @@ test "a pose is built a part at a time, until the player quits" with scenarios {
     expect run_command("", input: "ears flat\n\nblink\nquit\ntail up\n") == CommandResult {
       stdout: """
         You: ears flat, tail relaxed, eyes relaxed
+            "I am coming through, and regret in advance whatever is in the way."
         You: ears flat, tail relaxed, slow blink
+            "I am coming through, and regret in advance whatever is in the way. I
+            mean you no harm, apart from the harm described above."
         The talks are adjourned for a nap.
 
         """,

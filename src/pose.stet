@@ -51,6 +51,10 @@ fn Pose.put(edit self, part: Part, gesture: Gesture?) {
 
 pub fn Pose.gestures(self) -> List<Gesture> { Part.all.filter_map(part => @at(part)) }
 
+pub fn Pose.threatens(self) -> Bool {
+  @gestures().any(gesture => gesture.promise == :conduct(:push))
+}
+
 pub fn Pose.label(self) -> Text {
   Part.all.map(part => @at(part)?.label() else "{part.name} relaxed").join(", ")
 }

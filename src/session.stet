@@ -1,6 +1,8 @@
 // One sitting at the game: it takes the player's lines, and returns the lines to print.
 import ./commands { Command }
+import ./layout
 import ./pose { Gesture, Part, Pose }
+import ./subtitles { Situation, subtitle }
 
 pub type Session { pose: Pose = Pose {}, pub readonly has_quit: Bool = false }
 
@@ -24,7 +26,7 @@ fn Session.obey(edit self, command: Command) -> List<Text> {
     }
   }
 
-  ["You: {@pose.label()}"]
+  ["You: {@pose.label()}"] + layout.caption(subtitle(@pose, Situation { matter: :hallway }))
 }
 
 fn gesture_list(part: Part) -> Text {

@@ -1,0 +1,34 @@
+import ./helpers { all_poses, pose_of }
+import ./pose { Gesture }
+
+fn in_hallway(gestures: [Gesture]) -> Text {
+  subtitle(pose_of(gestures), Situation { matter: :hallway })
+}
+
+expect in_hallway([]) == phrasebook.no_comment
+
+expect in_hallway([:forward, :wrapped])
+  == "I have taken up a position in this hallway, and it is final. I have cleared my calendar."
+
+expect in_hallway([:aside, :lashing])
+  == "After you. I insist, and shall be wounded if you refuse. That said, and my tail is most "
+    + "insistent on this, by 'after' I may, in certain respects, mean 'before'."
+
+expect in_hallway([:aside, :lashing, :away]).ends_with(phrasebook.retraction)
+expect in_hallway([:aside, :lashing, :narrowed]).ends_with(phrasebook.muddle)
+expect in_hallway([:flat, :blink]).ends_with(phrasebook.awkward_goodwill)
+
+test "every part counts, so no two poses share a subtitle" (situation: Situation) {
+  poses = all_poses()
+  expect Set.of(poses.map(pose => subtitle(pose, situation))).size == poses.size
+}
+
+test "a position is qualified exactly when its signals are mixed" {
+  pose = each(all_poses())
+  promised = Conduct.all.count(conduct => {
+    pose.gestures().any(gesture => gesture.promise == :conduct(conduct))
+  })
+
+  text = subtitle(pose, Situation { matter: each(Matter.all) })
+  expect Part.all.any(part => text.contains(phrasebook.hedge(part))) == (promised > 1)
+}
