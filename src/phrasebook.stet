@@ -1,6 +1,6 @@
 // The sentences that the player's subtitles are made of.
 import ./hallway { Matter }
-import ./pose { Conduct, Part }
+import ./pose { Conduct, Part, Promise }
 
 // The first gesture of a pose states the position.
 pub table opening(part: Part, conduct: Conduct, matter: Matter) -> Str {
@@ -58,6 +58,14 @@ pub table hedge(part: Part) -> Str {
   :ears => "That said,"
   :tail => "That said, and my tail is most insistent on this,"
   :eyes => "I am, er, obliged to add that"
+}
+
+// A gesture that the other cat can't see.
+pub table aside(promise: Promise) -> Str {
+  :conduct(:yield) => "I am prepared to fold at once."
+  :conduct(:hold)  => "I am going nowhere."
+  :conduct(:push)  => "I am measuring the distance."
+  :peace           => "I am, in fact, rather fond of you."
 }
 
 pub const retraction = "Kindly disregard my tail, which does not speak for this government."

@@ -2,11 +2,21 @@
 import ./hallway { Matter }
 import ./phrasebook
 import ./pose { Conduct, Part, Pose }
+import ./sight { Cover, Sight }
 
 // All that a subtitle depends on, besides the pose.
-pub data Situation { matter: Matter }
+pub data Situation { matter: Matter, cover: Cover = :nothing }
 
+// A hidden part becomes an aside, so that the rest is exactly what the other cat is told.
 pub fn subtitle(pose: Pose, situation: Situation) -> Text uses nothing {
+  cover = situation.cover
+  said = statement(Sight(pose, cover).pose, situation)
+  hidden_part = cover.hides else return said
+  hidden = pose.at(hidden_part) else return said
+  "{said} (Off the record, {cover.place}: {phrasebook.aside(hidden.promise)})"
+}
+
+fn statement(pose: Pose, situation: Situation) -> Text {
   var sentences = position(pose, situation.matter)
   is_threat = pose.threatens()
   if pose.tail == :up {

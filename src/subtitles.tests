@@ -32,3 +32,11 @@ test "a position is qualified exactly when its signals are mixed" {
   text = subtitle(pose, Situation { matter: each(Matter.all) })
   expect Part.all.any(part => text.contains(phrasebook.hedge(part))) == (promised > 1)
 }
+
+test "a hidden part is an aside, and doesn't qualify the position" {
+  situation = Situation { matter: :hallway, cover: :basket }
+  expect subtitle(pose_of([:aside, :lashing]), situation)
+    == in_hallway([:aside])
+      + " (Off the record, behind the laundry basket: I am measuring the distance.)"
+  expect subtitle(pose_of([:aside]), situation) == in_hallway([:aside])
+}
