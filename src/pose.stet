@@ -22,6 +22,13 @@ pub table Gesture | part: Part | promise: Promise {
   blink           | :eyes      | :peace
 }
 
+pub fn Gesture.is_kept_by(self, conduct: Conduct) -> Bool {
+  match @promise {
+    :conduct(promised) => conduct == promised
+    :peace => conduct is not :push
+  }
+}
+
 pub fn Gesture.label(self) -> Text {
   if self is :blink { "slow blink" } else { "{@part.name} {@name}" }
 }

@@ -1,0 +1,62 @@
+// What the other cat remembers of each gesture, and what she therefore expects.
+import ./pose { Conduct, Gesture }
+import ./sight { Sight }
+
+// She meets a new gesture as if it had come true four times, and been followed once by each of the
+// two other conducts.
+const benefit_of_the_doubt = 4
+const initial_doubt = 2
+
+// A bluff is twice as memorable as a promise that was kept.
+const bluff_weight = 2
+
+pub type Count = Size
+
+// `bluffs` has a count for each conduct that the player followed in place of the promised one.
+pub data Record { kept: Count = 0, bluffs: [Count; 3] = [0; 3] }
+
+// An exact fraction. A rounded one would stop falling after enough bluffs.
+pub data Trust { chances: Int, out_of: Int }
+
+pub fn Trust.is_below(self, other: Trust) -> Bool {
+  i128(@chances) * other.out_of < i128(other.chances) * @out_of
+}
+
+pub fn Trust.percent(self) -> Int { 100 * @chances / @out_of }
+
+pub fn Record.bluff_count(self) -> Int { @bluffs[0] + @bluffs[1] + @bluffs[2] }
+
+pub fn Record.trust(self) -> Trust {
+  chances = benefit_of_the_doubt + @kept
+  Trust { chances, out_of: chances + initial_doubt + bluff_weight * @bluff_count() }
+}
+
+pub type Memory { records: Map<Gesture, Record> = Map() }
+
+pub fn Memory.new() -> Memory { Memory {} }
+
+pub fn Memory.record(self, gesture: Gesture) -> Record { @records.get(gesture) else Record {} }
+
+pub fn Memory.trust(self, gesture: Gesture) -> Trust { @record(gesture).trust() }
+
+pub fn Memory.note_kept(edit self, gesture: Gesture) {
+  @records.get_or_insert(gesture, Record {}).kept += 1
+}
+
+pub fn Memory.note_bluff(edit self, gesture: Gesture, conduct: Conduct) {
+  @records.get_or_insert(gesture, Record {}).bluffs[Int(conduct)] += 1
+}
+
+// How strongly she expects this conduct, in proportion to the other two. Gestures that agree
+// multiply, and one that's always followed by the wrong conduct comes to predict that one.
+pub fn Memory.expectation(self, sight: Sight, conduct: Conduct) -> i128 {
+  var weight: i128 = 1
+  for gesture in sight.pose.gestures() { weight *= @evidence(gesture, conduct) }
+  weight
+}
+
+fn Memory.evidence(self, gesture: Gesture, conduct: Conduct) -> Int {
+  record = @record(gesture)
+  faith = if gesture.is_kept_by(conduct) { benefit_of_the_doubt + record.kept } else { 1 }
+  faith + bluff_weight * record.bluffs[Int(conduct)]
+}

@@ -1,0 +1,36 @@
+import ./helpers { pose_of }
+
+fn Memory.expectations(self, gestures: [Gesture]) -> List<i128> {
+  Conduct.all.map(conduct => @expectation(Sight(pose_of(gestures), :nothing), conduct))
+}
+
+expect Memory().expectations([]) == [1, 1, 1]
+expect Memory().expectations([:flat]) == [1, 1, 4]
+expect Memory().expectations([:flat, :lashing]) == [1, 1, 16]
+expect Memory().expectations([:flat, :low]) == [4, 1, 4]
+expect Memory().expectations([:blink]) == [4, 4, 1]
+
+test "a bluff costs trust, and a kept promise earns some back" {
+  var memory = Memory()
+  expect memory.trust(:flat).percent() == 66
+  memory.note_bluff(:flat, :yield)
+  expect memory.trust(:flat).percent() == 50
+  memory.note_kept(:flat)
+  expect memory.trust(:flat).percent() == 55
+  expect memory.trust(:lashing).percent() == 66
+}
+
+test "a threat that's always followed by yielding comes to predict yielding" {
+  var memory = Memory()
+  for _ in 0..3 { memory.note_bluff(:flat, :yield) }
+  expect memory.expectations([:flat]) == [7, 1, 4]
+}
+
+test "trust has no floor" {
+  var memory = Memory()
+  for _ in 0..2000 {
+    earlier = memory.trust(:aside)
+    memory.note_bluff(:aside, :push)
+    expect memory.trust(:aside).is_below(earlier)
+  }
+}
