@@ -1,0 +1,35 @@
+import ./helpers { pose_of }
+
+fn on_first_meeting(mood: Mood, errand: Errand, gestures: [Gesture]) -> Conduct {
+  plan(mood, errand, Memory(), Sight(pose_of(gestures), :nothing))
+}
+
+test "her mood changes her answer" {
+  expect on_first_meeting(:gracious, :patrol, [:forward]) == :yield
+  expect on_first_meeting(:drowsy, :patrol, [:forward]) == :hold
+  expect on_first_meeting(:prickly, :patrol, [:forward]) == :push
+}
+
+test "her errand changes her answer" {
+  expect on_first_meeting(:brisk, :inspection, [:flat]) == :yield
+  expect on_first_meeting(:brisk, :tuna, [:flat]) == :push
+}
+
+test "a second gesture can convince her where one doesn't" {
+  expect on_first_meeting(:brisk, :frost, [:flat]) == :push
+  expect on_first_meeting(:brisk, :frost, [:flat, :lashing]) == :yield
+}
+
+test "a threat stops working once it has been a bluff, but a fresh one still works" {
+  var memory = Memory()
+  threat = Sight(pose_of([:flat]), :nothing)
+  expect plan(:brisk, :draft, memory, threat) == :yield
+  memory.note_bluff(:flat, :yield)
+  expect plan(:brisk, :draft, memory, threat) == :push
+  expect plan(:brisk, :draft, memory, Sight(pose_of([:staring]), :nothing)) == :yield
+}
+
+test "her tail always tells her plan" {
+  conduct = each(Conduct.all)
+  expect posture(conduct, each(Mood.all)).tail?.promise == :conduct(conduct)
+}
