@@ -39,6 +39,13 @@ pub fn Memory.record(self, gesture: Gesture) -> Record { @records.get(gesture) e
 
 pub fn Memory.trust(self, gesture: Gesture) -> Trust { @record(gesture).trust() }
 
+// Compares each of a day's signals with what the player then did.
+pub fn Memory.judge(edit self, signals: Set<Gesture>, conduct: Conduct) {
+  for gesture in signals {
+    if gesture.is_kept_by(conduct) { @note_kept(gesture) } else { @note_bluff(gesture, conduct) }
+  }
+}
+
 pub fn Memory.note_kept(edit self, gesture: Gesture) {
   @records.get_or_insert(gesture, Record {}).kept += 1
 }
