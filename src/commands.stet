@@ -1,13 +1,24 @@
 // Reads one line of the player's input.
-import ./pose { Gesture, Part }
+import ./pose { Conduct, Gesture, Part }
 
-pub type Command = set(Gesture) | relax(Part) | relax_all | list_gestures(Part) | quit
+pub type Command =
+  | set(Gesture)
+  | relax(Part)
+  | relax_all
+  | list_gestures(Part)
+  | show
+  | act(Conduct)
+  | quit
 
 // Returns none for a line that isn't a command. Case and spacing don't matter.
 pub fn parse(line: Str) -> Command? {
   lowered = line.lower_ascii()
   match lowered.words().list() {
     ["relax"] => :relax_all
+    ["show"] => :show
+    ["yield"] | ["after", "you"] => :act(:yield)
+    ["hold"] => :act(:hold)
+    ["push"] => :act(:push)
     ["quit"] => :quit
     ["slow", "blink"] => :set(:blink)
     [word] => if Part.from_name(word) is some(part) {
@@ -40,3 +51,4 @@ expect parse("relax eyes") == :relax(:eyes)
 expect parse("ears lashing") == :list_gestures(:ears)
 expect parse("whiskers flat") is none
 expect parse("ears flat please") is none
+expect parse("After you") == :act(:yield)

@@ -4,6 +4,8 @@ import unicode/wrapping
 const width = 76
 const indent = "    "
 
+pub fn paragraph(text: Str) -> List<Text> { wrap(text, width) }
+
 pub fn caption(text: Str) -> List<Text> {
   wrap("\"{text}\"", width - indent.size).map(line => "{indent}{line}")
 }

@@ -3,20 +3,18 @@ import server/scenarios { CommandResult, run_command }
 
 fn with_game(scene: fn()) { scenarios.run(main, autostart: false, scene) }
 
-test "a pose is built a part at a time, until the player quits" with scenarios {
-  with_game(() => {
-    expect run_command("", input: "ears flat\n\nblink\nquit\ntail up\n") == CommandResult {
-      stdout: """
-        You: ears flat, tail relaxed, eyes relaxed
-            "I am coming through, and regret in advance whatever is in the way."
-        You: ears flat, tail relaxed, slow blink
-            "I am coming through, and regret in advance whatever is in the way. I
-            mean you no harm, apart from the harm described above."
-        The talks are adjourned for a nap.
+const first_day: [u8] = embed "../test/first-day.txt"
 
-        """,
-    }
+test "a day is played from the first gesture to the verdict, until the player quits"
+    with scenarios {
+  with_game(() => {
+    played = run_command("--seed 1", input: "ears flat\n\nblink\nshow\nhold\nquit\ntail up\n")
+    expect played == CommandResult { stdout: first_day.utf8_lossy() }
   })
+}
+
+test "a seed has to be a number" with scenarios {
+  with_game(() => { expect run_command("--seed tuna").exit_code == 2 })
 }
 
 test "a line that isn't text is refused like any other nonsense" with scenarios {

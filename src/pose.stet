@@ -62,9 +62,9 @@ pub fn Pose.threatens(self) -> Bool {
   @gestures().any(gesture => gesture.promise == :conduct(:push))
 }
 
-pub fn Pose.label(self) -> Text {
-  Part.all.map(part => @at(part)?.label() else "{part.name} relaxed").join(", ")
-}
+pub fn Pose.label(self) -> Text { Part.all.map(part => @part_label(part)).join(", ") }
+
+pub fn Pose.part_label(self, part: Part) -> Text { @at(part)?.label() else "{part.name} relaxed" }
 
 test "each part is set on its own" {
   var pose = Pose {}

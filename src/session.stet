@@ -1,12 +1,20 @@
 // One sitting at the game: it takes the player's lines, and returns the lines to print.
 import ./commands { Command }
-import ./layout
-import ./pose { Gesture, Part, Pose }
-import ./subtitles { Situation, subtitle }
+import ./game { Game }
+import ./narration
+import ./pose { Conduct, Gesture, Part, Pose }
+import ./sight { Sight }
 
-pub type Session { pose: Pose = Pose {}, pub readonly has_quit: Bool = false }
+// The pose is only a rehearsal until it's shown, so it isn't part of the game.
+pub type Session {
+  pub readonly game: Game,
+  pose: Pose = Pose {},
+  pub readonly has_quit: Bool = false,
+}
 
-pub fn Session.new() -> Session { Session {} }
+pub fn Session.new(take game: Game) -> Session { Session { game } }
+
+pub fn Session.welcome(self) -> List<Text> { narration.morning(@game) }
 
 pub fn Session.respond(edit self, line: Str) -> List<Text> {
   if line.is_blank() { return [] }
@@ -20,13 +28,34 @@ fn Session.obey(edit self, command: Command) -> List<Text> {
     :relax(part) => @pose.relax(part)
     :relax_all => @pose = Pose {}
     :list_gestures(part) => return [gesture_list(part)]
+    :show => return @show()
+    :act(conduct) => return @act(conduct)
     :quit => {
       @has_quit = true
       return ["The talks are adjourned for a nap."]
     }
   }
 
-  ["You: {@pose.label()}"] + layout.caption(subtitle(@pose, Situation { matter: :hallway }))
+  narration.your_pose(@game, @pose)
+}
+
+fn Session.show(edit self) -> List<Text> {
+  reply = @game.show(@pose)
+  narration.her_reply(@game, reply)
+}
+
+fn Session.act(edit self, conduct: Conduct) -> List<Text> {
+  var lines = List<Text>()
+  if @has_unshown_gesture() { lines.push("(You didn't show her that last pose.)") }
+  before = @game
+  outcome = @game.act(conduct)
+  @pose = Pose {}
+  lines + narration.evening(before, @game, outcome) + narration.morning(@game)
+}
+
+fn Session.has_unshown_gesture(self) -> Bool {
+  visible = Sight(@pose, @game.today.cover).pose
+  not visible.gestures().all(gesture => @game.talks.latest.pose.at(gesture.part) == gesture)
 }
 
 fn gesture_list(part: Part) -> Text {

@@ -1,0 +1,106 @@
+// Tells the player what's happening in the hallway.
+import ./game { Game }
+import ./her_subtitles { her_subtitle }
+import ./layout { caption, paragraph }
+import ./outcome { Outcome, Relations, max_level }
+import ./pose { Conduct, Gesture, Part, Pose }
+import ./rival { Mood }
+import ./sight { Cover, Sight }
+import ./subtitles { Situation, subtitle }
+
+pub fn morning(game: Game) -> List<Text> {
+  today = game.today
+  ["", "=== Day {game.day}: the {today.errand.matter.name} ==="]
+    + paragraph("The Duchess is {today.errand.purpose}. {temper(today.mood)} {view(today.cover)}")
+}
+
+table temper(mood: Mood) -> Str {
+  :drowsy   => "She is drowsy, and has a crease down one side."
+  :gracious => "She is gracious, having been told that she is beautiful."
+  :brisk    => "She is brisk, and has a great deal of nothing to get through."
+  :prickly  => "She is prickly, and would like someone to ask why."
+}
+
+table view(cover: Cover) -> Str {
+  :nothing => ""
+  :coat    => "A coat hangs low between you: neither can see the other's ears."
+  :basket  => "The laundry basket is out: neither can see the other's tail."
+  :glare   => "The sun is glaring off the mirror: neither can see the other's eyes."
+}
+
+pub fn your_pose(game: Game, pose: Pose) -> List<Text> {
+  situation = Situation { matter: game.today.errand.matter, cover: game.today.cover }
+  ["You: {pose.label()}"] + caption(subtitle(pose, situation))
+}
+
+pub fn her_reply(game: Game, reply: Sight) -> List<Text> {
+  today = game.today
+  parts = Part.all.map(part => {
+    if today.cover.hides == part { "{part.name} hidden" } else { reply.pose.part_label(part) }
+  })
+
+  ["The Duchess: {parts.join(", ")}"]
+    + caption(her_subtitle(reply, today.errand.matter, today.mood))
+    + [forecast(game)]
+}
+
+fn forecast(game: Game) -> Text {
+  sight = game.talks.latest
+  if sight.pose == Pose {} { return "She sees no signal, and has no idea what you'll do." }
+  total = Conduct.all.sum(conduct => game.memory.expectation(sight, conduct))
+  odds = Conduct.all.map(conduct => {
+    "{conduct.name} {100 * game.memory.expectation(sight, conduct) / total}%"
+  })
+
+  "What she thinks you'll do: {odds.join(", ")}."
+}
+
+// Tells how the day ended, given the game from just before and just after.
+pub fn evening(before: Game, after: Game, outcome: Outcome) -> List<Text> {
+  paragraph(ending(outcome, before.day % 2 == 0))
+    + Gesture.all.filter_map(gesture => verdict(before, after, gesture))
+    + [relations(before.relations, after.relations)]
+}
+
+table ending(outcome: Outcome, is_even_day: Bool) -> Str {
+  :courtesies   | false => "You both give way. 'After you' is said for forty minutes, to general joy."
+  :courtesies   | true  => "You both give way, until each has backed into a different room. A triumph."
+  :you_gave_way | false => "You become briefly two-dimensional. She goes first, and is gratified."
+  :you_gave_way | true  => "You give way. She goes first, drawing her whole tail across your face."
+  :she_gave_way | false => "You hold. She discovers an urgent need to wash, and you stroll by."
+  :she_gave_way | true  => "You hold. She withdraws to admire the baseboard, and you go first."
+  :vigil        | false => "You both hold. An hour later a human steps over the entire conference."
+  :vigil        | true  => "You both hold. The talks continue, asleep, until nobody recalls the topic."
+  :she_shoved   | false => "You hold. She pushes through, and you are filed against the wall."
+  :she_shoved   | true  => "You hold. She walks over you, one foot at a time, and goes first."
+  :you_swept_by | false => "You push. She has already stepped aside, and finds it all a little loud."
+  :you_swept_by | true  => "You thunder past a cat who was giving way. She notes the draft."
+  :you_shoved   | false => "You push. She is sitting there, and then she is sitting somewhere else."
+  :you_shoved   | true  => "You shove past her while she sits. A formal protest is left in a slipper."
+  :scuffle      | false => "You both push. There is a frank exchange of fur, and nobody gets through."
+  :scuffle      | true  => "You both push. The umbrella stand falls, and both sides blame the dog."
+}
+
+fn verdict(before: Game, after: Game, gesture: Gesture) -> Text? {
+  was = before.memory.record(gesture)
+  now = after.memory.record(gesture)
+  if now == was { return none }
+  finding = if now.kept > was.kept { "proved true" } else { "A BLUFF" }
+  "  {gesture.label()}: {finding}. Her trust in it: {was.trust().percent()}% -> {now.trust().percent()}%"
+}
+
+fn relations(before: Relations, after: Relations) -> Text {
+  "  Goodwill {gauge(before.goodwill, after.goodwill)}, respect {gauge(before.respect, after.respect)}"
+}
+
+fn gauge(before: Int, after: Int) -> Text {
+  change = if after > before {
+    " (+{after - before})"
+  } else if after < before {
+    " ({after - before})"
+  } else {
+    ""
+  }
+
+  "{after}/{max_level}{change}"
+}

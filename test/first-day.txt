@@ -1,0 +1,22 @@
+
+=== Day 1: the hallway ===
+The Duchess is on her official patrol of the hallway. She is brisk, and has
+a great deal of nothing to get through.
+You: ears flat, tail relaxed, eyes relaxed
+    "I am coming through, and regret in advance whatever is in the way."
+You: ears flat, tail relaxed, slow blink
+    "I am coming through, and regret in advance whatever is in the way. I
+    mean you no harm, apart from the harm described above."
+The Duchess: ears aside, tail low, eyes relaxed
+    "Proceed. We can spare you four seconds. We had in any case forgotten
+    where we were going."
+What she thinks you'll do: yield 33%, hold 33%, push 33%.
+You hold. She discovers an urgent need to wash, and you stroll by.
+  ears flat: A BLUFF. Her trust in it: 66% -> 50%
+  slow blink: proved true. Her trust in it: 66% -> 71%
+  Goodwill 3/10, respect 4/10 (+2)
+
+=== Day 2: the radiator ===
+The Duchess is bound for the radiator, having felt a draft. She is brisk,
+and has a great deal of nothing to get through.
+The talks are adjourned for a nap.
