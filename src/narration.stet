@@ -3,6 +3,7 @@ import ./game { Game }
 import ./her_subtitles { her_subtitle }
 import ./layout { caption, paragraph }
 import ./outcome { Outcome, Relations, max_level }
+import ./portrait
 import ./pose { Conduct, Gesture, Part, Pose }
 import ./rival { Mood }
 import ./sight { Cover, Sight }
@@ -39,7 +40,8 @@ pub fn her_reply(game: Game, reply: Sight) -> List<Text> {
     if today.cover.hides == part { "{part.name} hidden" } else { reply.pose.part_label(part) }
   })
 
-  ["The Duchess: {parts.join(", ")}"]
+  portrait.standoff(game.talks.latest, reply, today.cover)
+    + ["The Duchess: {parts.join(", ")}"]
     + caption(her_subtitle(reply, today.errand.matter, today.mood))
     + [forecast(game)]
 }

@@ -7,6 +7,9 @@ You: ears flat, tail relaxed, eyes relaxed
 You: ears flat, tail relaxed, slow blink
     "I am coming through, and regret in advance whatever is in the way. I
     mean you no harm, apart from the harm described above."
+       =-___-=      <\___/>
+       ( u.u )      ( o.o )
+     ~~(_m_m_)      (_m_m_)___
 The Duchess: ears aside, tail low, eyes relaxed
     "Proceed. We can spare you four seconds. We had in any case forgotten
     where we were going."
