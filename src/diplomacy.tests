@@ -1,0 +1,47 @@
+import ./helpers { pose_of }
+import ./pose { Gesture }
+import ./sight { Cover }
+
+fn position(goodwill: Int, respect: Int, cover: Cover = :nothing) -> Position {
+  Position {
+    today: Scene { errand: :draft, mood: :brisk, cover },
+    relations: Relations { goodwill, respect },
+    blink_trust: Trust { chances: 5, out_of: 7 },
+    in_force: none,
+  }
+}
+
+fn Position.answer_to(self, gestures: [Gesture]) -> Pose? {
+  @answer(Sight(pose_of(gestures), @today.cover), none)
+}
+
+test "each objection, at its boundary" {
+  ready = position(6, 4)
+  expect ready.objection(:turns) is none
+  expect position(5, 4).objection(:turns) == :needs_goodwill(6)
+  expect position(6, 3).objection(:turns) == :needs_respect(4)
+  expect position(6, 4, :glare).objection(:turns) == :cannot_see_eyes
+  expect Position { ..ready, in_force: :turns }.objection(:turns) == :already_in_force
+  expect Position { ..ready, blink_trust: Trust { chances: 4, out_of: 6 } }.objection(:turns)
+    == :doubts_blink
+}
+
+test "at the best of relations, she accepts any terms on any matter" {
+  today = Scene { errand: each(:moth, :frost, :tuna), mood: each(Mood.all), cover: :nothing }
+  expect Position { ..position(10, 10), today }.objection(each(Terms.all)) is none
+}
+
+test "she assents, makes a counteroffer or passes" {
+  expect position(6, 4).answer_to([:up]) == Pose { eyes: :blink }
+  expect position(6, 4).answer_to([:flat, :up]) == her_offer(:turns)
+  expect position(6, 3).answer_to([:up]) == her_offer(:she_first)
+  expect position(6, 4).answer_to([:blink]) == her_offer(:turns)
+  expect position(6, 4).answer_to([:aside]) is none
+  expect position(4, 4).answer_to([:up]) is none
+}
+
+test "she makes no offer that can't be seen for what it is" {
+  expect position(6, 3, :coat).answer_to([:blink]) is none
+  expect position(6, 4, :coat).answer_to([:blink]) == her_offer(:turns)
+  expect position(6, 4, :basket).answer_to([:blink]) is none
+}

@@ -1,0 +1,59 @@
+// How treaties are proposed and assented to. A raised tail proposes, the ears give the terms, and a
+// slow blink assents. All of it is read from what the other side can see.
+import ./outcome { Cat }
+import ./pose { Gesture, Pose }
+import ./sight { Sight }
+
+pub type Terms = she_first | turns | you_first
+
+// `entitled` is who goes first the next time that the matter comes up.
+pub type Treaty { pub readonly terms: Terms, pub readonly entitled: Cat }
+
+// When the cats take turns, hers is the first: after you.
+pub fn Treaty.new(terms: Terms) -> Treaty {
+  Treaty { terms, entitled: if terms is :you_first { :you } else { :her } }
+}
+
+pub fn Treaty.pass_turn(edit self) {
+  if @terms is :turns {
+    @entitled = if @entitled is :you { :her } else { :you }
+  }
+}
+
+pub fn proposal(sight: Sight, by: Cat) -> Terms? {
+  if sight.pose.tail == :up { terms_of(sight.pose.ears, by) } else { none }
+}
+
+table terms_of(ears: Gesture?, by: Cat) -> Terms {
+  some(:flat)  | :you => :you_first
+  some(:flat)  | :her => :she_first
+  some(:aside) | :you => :she_first
+  some(:aside) | :her => :you_first
+  _            | _    => :turns
+}
+
+// The pose in which she proposes these terms, and assents to them in advance.
+pub table her_offer(terms: Terms) -> Pose {
+  :she_first => Pose { ears: :flat, tail: :up, eyes: :blink }
+  :turns     => Pose { ears: :forward, tail: :up, eyes: :blink }
+  :you_first => Pose { ears: :aside, tail: :up, eyes: :blink }
+}
+
+// The terms that a cat assents to: its own if it's proposing some, and otherwise those on the
+// table.
+pub fn assent(sight: Sight, by: Cat, on_table: Terms?) -> Terms? {
+  if sight.pose.eyes == :blink { proposal(sight, by) else on_table } else { none }
+}
+
+// One pose from the player and her reply, given the draft that was on the table before them.
+pub data Exchange { draft: Terms?, yours: Sight, hers: Sight }
+
+pub fn Exchange.your_assent(self) -> Terms? { assent(@yours, :you, @draft) }
+
+pub fn Exchange.her_assent(self) -> Terms? {
+  assent(@hers, :her, proposal(@yours, :you) else @draft)
+}
+
+pub fn Exchange.agreement(self) -> Terms? {
+  if @your_assent() == @her_assent() { @your_assent() } else { none }
+}
