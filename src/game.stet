@@ -1,13 +1,20 @@
 // The state of a game, and the two moves that change it: showing a pose, and acting.
+import ./diplomacy { Position }
+import ./hallway { Matter }
 import ./memory { Memory }
-import ./outcome { Outcome, Relations, outcome_of }
+import ./outcome { Cat, Outcome, Relations, outcome_of }
 import ./pose { Conduct, Gesture, Pose }
 import ./rival
 import ./scene { Day, Scene, Seed }
 import ./sight { Sight }
+import ./treaty { Exchange, Terms, Treaty }
 
 // Today's exchange of signals. She answers the latest pose, but holds the player to them all.
-pub data Talks { latest: Sight = Sight(Pose {}, :nothing), seen: Set<Gesture> = Set() }
+pub data Talks {
+  latest: Sight = Sight(Pose {}, :nothing),
+  seen: Set<Gesture> = Set(),
+  draft: Terms? = none,  // what she assented to in her last reply
+}
 
 // How many times each cat has gone first.
 pub data Score { you: Size = 0, her: Size = 0 }
@@ -19,29 +26,74 @@ pub type Game {
   pub readonly talks: Talks = Talks {},
   pub readonly memory: Memory = Memory(),
   pub readonly relations: Relations = Relations {},
+  pub readonly treaties: Map<Matter, Treaty> = Map(),
   pub readonly score: Score = Score {},
 }
 
 pub fn Game.new(seed: Seed) -> Game { Game { seed } }
 
-// What she will do if the player acts now.
-pub fn Game.her_plan(self) -> Conduct {
-  rival.plan(@today.mood, @today.errand, @memory, @talks.latest)
+pub fn Game.matter(self) -> Matter { @today.errand.matter }
+
+pub fn Game.terms_on(self, matter: Matter) -> Terms? { @treaties.get(matter)?.terms }
+
+// Who goes first today by treaty.
+pub fn Game.entitled(self) -> Cat? { @treaties.get(@matter())?.entitled }
+
+pub fn Game.is_at_peace(self) -> Bool { Matter.all.all(matter => @treaties.has(matter)) }
+
+pub fn Game.position(self) -> Position {
+  Position {
+    today: @today,
+    relations: @relations,
+    blink_trust: @memory.trust(:blink),
+    in_force: @terms_on(@matter()),
+  }
 }
 
-// Shows her a pose, and returns what the player can see of her reply.
-pub fn Game.show(edit self, pose: Pose) -> Sight { @answer(Sight(pose, @today.cover)) }
+// What she will do if the player acts now.
+pub fn Game.her_plan(self) -> Conduct {
+  match @entitled() {
+    some(:you) => :yield
+    some(:her) => :hold
+    none => rival.plan(@today.mood, @today.errand, @memory, @talks.latest)
+  }
+}
 
-fn Game.answer(edit self, yours: Sight) -> Sight {
+// Shows her a pose, and gets her reply. If both assent, the treaty is signed and a new day begins.
+pub fn Game.show(edit self, pose: Pose) -> Exchange { @answer(Sight(pose, @today.cover)) }
+
+fn Game.answer(edit self, yours: Sight) -> Exchange {
   @talks.latest = yours
   @talks.seen.extend(yours.pose.gestures())
-  Sight(rival.posture(@her_plan(), @today.mood), @today.cover)
+  reply = @position().answer(yours, @talks.draft) else rival.posture(@her_plan(), @today.mood)
+  exchange = Exchange { draft: @talks.draft, yours, hers: Sight(reply, @today.cover) }
+  @talks.draft = exchange.her_assent()
+  if exchange.agreement() is some(terms) {
+    @treaties[@matter()] = Treaty(terms)
+    @end_day(:signing)
+  }
+
+  exchange
 }
 
 // Both cats act at once. She judges the day's signals by what the player did, and a new day begins.
 pub fn Game.act(edit self, conduct: Conduct) -> Outcome {
-  outcome = outcome_of(conduct, @her_plan())
-  @memory.judge(@talks.seen, conduct)
+  outcome: Outcome = match (@entitled(), conduct) {
+    (some(:her), :yield) => :you_kept_treaty
+    (some(:her), _) => :breach
+    (some(:you), :hold) => :she_kept_treaty
+    _ => outcome_of(conduct, @her_plan())
+  }
+
+  // On her day under a treaty, the blink that sealed it is put to the test.
+  if @entitled() == :her { @talks.seen.add(:blink) }
+  @memory.judge(@talks.seen, conduct, is_breach: outcome is :breach)
+  if outcome is :breach {
+    _ = @treaties.swap_remove(@matter())
+  } else if edit @treaties.get(@matter()) is some(treaty) {
+    treaty.pass_turn()
+  }
+
   @end_day(outcome)
   outcome
 }

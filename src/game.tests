@@ -1,11 +1,12 @@
 import ./helpers { pose_of }
 import ./memory { Record }
+import ./sight { Cover }
 
 fn meeting(today: Scene) -> Game { Game { seed: 1, today } }
 
 test "she gives way to a threat, and trusts it more when it's carried out" {
   var game = Game(1)
-  expect game.show(pose_of([:flat])).pose == pose_of([:aside, :low])
+  expect game.show(pose_of([:flat])).hers.pose == pose_of([:aside, :low])
   expect game.act(:push) == :you_swept_by
   expect game.memory.record(:flat) == Record { kept: 1 }
   expect game.relations == Relations { goodwill: 2, respect: 4 }
@@ -23,7 +24,7 @@ test "a signal that was withdrawn still counts, once, and only for that day" {
 
 test "a hidden gesture neither sways her nor counts as a bluff" {
   var game = meeting(Scene { errand: :draft, mood: :brisk, cover: :basket })
-  expect game.show(pose_of([:lashing])).pose == pose_of([:flat])
+  expect game.show(pose_of([:lashing])).hers.pose == pose_of([:flat])
   _ = game.act(:yield)
   expect game.memory == Memory()
 }
@@ -32,4 +33,77 @@ test "she is prickly on the day after a scuffle" (seed: Seed) {
   var game = Game { seed, today: Scene { errand: :tuna, mood: :brisk, cover: :nothing } }
   expect game.act(:push) == :scuffle
   expect game.today.mood == :prickly
+}
+
+// A hallway meeting at which she is ready for any terms.
+fn summit(cover: Cover = :nothing) -> Game {
+  var game = meeting(Scene { ..scene.first, cover })
+  game.relations = Relations { goodwill: 10, respect: 10 }
+  game.memory.note_kept(:blink)
+  game
+}
+
+fn under_treaty(terms: Terms) -> Game {
+  var game = summit()
+  game.treaties[:hallway] = Treaty(terms)
+  game
+}
+
+test "her assent alone makes no treaty, until the player's follows it" {
+  var game = summit()
+  expect game.show(pose_of([:flat, :up])).hers.pose == pose_of([:blink])
+  expect game.treaties.is_empty()
+  _ = game.show(pose_of([:blink]))
+  expect game.terms_on(:hallway) == :you_first
+  expect (game.day, game.relations.goodwill) == (2, 7)
+}
+
+test "the player's assent alone makes no treaty" {
+  var game = Game(1)
+  _ = game.show(pose_of([:up, :blink]))
+  expect game.treaties.is_empty()
+}
+
+test "a blink from before her offer isn't assent to it" {
+  var game = summit()
+  expect game.show(pose_of([:blink])).her_assent() == :turns
+  expect game.treaties.is_empty()
+}
+
+test "a draft lapses unless the very next pose assents" {
+  var game = summit()
+  for pose in [pose_of([:up]), Pose {}, pose_of([:blink])] { _ = game.show(pose) }
+  expect game.treaties.is_empty()
+}
+
+test "a proposal or a blink that she can't see makes no treaty" {
+  var game = summit(each(:basket, :glare))
+  for _ in 0..3 { _ = game.show(pose_of([:up, :blink])) }
+  expect game.treaties.is_empty()
+}
+
+test "keeping a treaty of turns passes the turn, and bears out the blink" {
+  var game = under_treaty(:turns)
+  expect game.act(:yield) == :you_kept_treaty
+  expect game.treaties.get(:hallway)?.entitled == :you
+  expect game.memory.record(:blink) == Record { kept: 2 }
+}
+
+test "she keeps a treaty, even when she's prickly" {
+  var game = under_treaty(:you_first)
+  game.today = Scene { errand: :moth, mood: :prickly, cover: :nothing }
+  expect game.act(:hold) == :she_kept_treaty
+}
+
+test "taking her turn voids the treaty, and proves the blink false" {
+  var game = under_treaty(:she_first)
+  expect game.act(each(:hold, :push)) == :breach
+  expect game.treaties.is_empty()
+  expect game.memory.record(:blink).bluff_count() == 1
+}
+
+test "a treaty can be replaced by assent" {
+  var game = under_treaty(:she_first)
+  _ = game.show(pose_of([:up, :blink]))
+  expect game.terms_on(:hallway) == :turns
 }

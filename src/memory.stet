@@ -39,10 +39,12 @@ pub fn Memory.record(self, gesture: Gesture) -> Record { @records.get(gesture) e
 
 pub fn Memory.trust(self, gesture: Gesture) -> Trust { @record(gesture).trust() }
 
-// Compares each of a day's signals with what the player then did.
-pub fn Memory.judge(edit self, signals: Set<Gesture>, conduct: Conduct) {
+// Compares each of a day's signals with what the player then did. To break a treaty is to break the
+// peace, even without a push.
+pub fn Memory.judge(edit self, signals: Set<Gesture>, conduct: Conduct, is_breach: Bool) {
   for gesture in signals {
-    if gesture.is_kept_by(conduct) { @note_kept(gesture) } else { @note_bluff(gesture, conduct) }
+    is_kept = gesture.is_kept_by(conduct) and not (is_breach and gesture.promise is :peace)
+    if is_kept { @note_kept(gesture) } else { @note_bluff(gesture, conduct) }
   }
 }
 

@@ -8,6 +8,7 @@ import ./pose { Conduct, Gesture, Part, Pose }
 import ./rival { Mood }
 import ./sight { Cover, Sight }
 import ./subtitles { Situation, subtitle }
+import ./treaty { Exchange }
 
 pub fn morning(game: Game) -> List<Text> {
   today = game.today
@@ -34,20 +35,20 @@ pub fn your_pose(game: Game, pose: Pose) -> List<Text> {
   ["You: {pose.label()}"] + caption(subtitle(pose, situation))
 }
 
-pub fn her_reply(game: Game, reply: Sight) -> List<Text> {
+pub fn her_reply(game: Game, exchange: Exchange) -> List<Text> {
+  reply = exchange.hers
   today = game.today
   parts = Part.all.map(part => {
     if today.cover.hides == part { "{part.name} hidden" } else { reply.pose.part_label(part) }
   })
 
-  portrait.standoff(game.talks.latest, reply, today.cover)
+  portrait.standoff(exchange.yours, reply, today.cover)
     + ["The Duchess: {parts.join(", ")}"]
     + caption(her_subtitle(reply, today.errand.matter, today.mood))
-    + [forecast(game)]
+    + [forecast(game, exchange.yours)]
 }
 
-fn forecast(game: Game) -> Text {
-  sight = game.talks.latest
+fn forecast(game: Game, sight: Sight) -> Text {
   if sight.pose == Pose {} { return "She sees no signal, and has no idea what you'll do." }
   total = Conduct.all.sum(conduct => game.memory.expectation(sight, conduct))
   odds = Conduct.all.map(conduct => {
@@ -65,22 +66,28 @@ pub fn evening(before: Game, after: Game, outcome: Outcome) -> List<Text> {
 }
 
 table ending(outcome: Outcome, is_even_day: Bool) -> Str {
-  :courtesies   | false => "You both give way. 'After you' is said for forty minutes, to general joy."
-  :courtesies   | true  => "You both give way, until each has backed into a different room. A triumph."
-  :you_gave_way | false => "You become briefly two-dimensional. She goes first, and is gratified."
-  :you_gave_way | true  => "You give way. She goes first, drawing her whole tail across your face."
-  :she_gave_way | false => "You hold. She discovers an urgent need to wash, and you stroll by."
-  :she_gave_way | true  => "You hold. She withdraws to admire the baseboard, and you go first."
-  :vigil        | false => "You both hold. An hour later a human steps over the entire conference."
-  :vigil        | true  => "You both hold. The talks continue, asleep, until nobody recalls the topic."
-  :she_shoved   | false => "You hold. She pushes through, and you are filed against the wall."
-  :she_shoved   | true  => "You hold. She walks over you, one foot at a time, and goes first."
-  :you_swept_by | false => "You push. She has already stepped aside, and finds it all a little loud."
-  :you_swept_by | true  => "You thunder past a cat who was giving way. She notes the draft."
-  :you_shoved   | false => "You push. She is sitting there, and then she is sitting somewhere else."
-  :you_shoved   | true  => "You shove past her while she sits. A formal protest is left in a slipper."
-  :scuffle      | false => "You both push. There is a frank exchange of fur, and nobody gets through."
-  :scuffle      | true  => "You both push. The umbrella stand falls, and both sides blame the dog."
+  :courtesies      | false => "You both give way. 'After you' is said for forty minutes, to general joy."
+  :courtesies      | true  => "You both give way, until each has backed into a different room. A triumph."
+  :you_gave_way    | false => "You become briefly two-dimensional. She goes first, and is gratified."
+  :you_gave_way    | true  => "You give way. She goes first, drawing her whole tail across your face."
+  :she_gave_way    | false => "You hold. She discovers an urgent need to wash, and you stroll by."
+  :she_gave_way    | true  => "You hold. She withdraws to admire the baseboard, and you go first."
+  :vigil           | false => "You both hold. An hour later a human steps over the entire conference."
+  :vigil           | true  => "You both hold. The talks continue, asleep, until nobody recalls the topic."
+  :she_shoved      | false => "You hold. She pushes through, and you are filed against the wall."
+  :she_shoved      | true  => "You hold. She walks over you, one foot at a time, and goes first."
+  :you_swept_by    | false => "You push. She has already stepped aside, and finds it all a little loud."
+  :you_swept_by    | true  => "You thunder past a cat who was giving way. She notes the draft."
+  :you_shoved      | false => "You push. She is sitting there, and then she is sitting somewhere else."
+  :you_shoved      | true  => "You shove past her while she sits. A formal protest is left in a slipper."
+  :scuffle         | false => "You both push. There is a frank exchange of fur, and nobody gets through."
+  :scuffle         | true  => "You both push. The umbrella stand falls, and both sides blame the dog."
+  :signing         | _     => "Noses are touched. She feels that she has been generous enough for now."
+  :you_kept_treaty | false => "You give way, as the treaty provides. She goes by at a state pace."
+  :you_kept_treaty | true  => "You honor the treaty. She goes first, and almost looks at you."
+  :she_kept_treaty | false => "She gives way, as the treaty provides. You go first, slowly."
+  :she_kept_treaty | true  => "She honors the treaty, and implies that it was her idea. You go first."
+  :breach          | _     => "It was her turn. You go first over her astonishment, and the treaty is void."
 }
 
 fn verdict(before: Game, after: Game, gesture: Gesture) -> Text? {

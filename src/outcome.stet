@@ -12,6 +12,10 @@ pub table Outcome | first: Cat? | goodwill: Int | respect: Int | leaves_grudge: 
   you_swept_by    | :you        | -1            | 2            | false
   you_shoved      | :you        | -2            | 2            | false
   scuffle         | none        | -3            | 1            | true
+  signing         | none        | -3            | 0            | false
+  you_kept_treaty | :her        | 1             | 0            | false
+  she_kept_treaty | :you        | 0             | 0            | false
+  breach          | :you        | -5            | 0            | true
 }
 
 pub table outcome_of(yours: Conduct, hers: Conduct) -> Outcome {

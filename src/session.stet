@@ -2,6 +2,7 @@
 import ./commands { Command }
 import ./game { Game }
 import ./narration
+import ./outcome { Outcome }
 import ./pose { Conduct, Gesture, Part, Pose }
 import ./sight { Sight }
 
@@ -40,8 +41,11 @@ fn Session.obey(edit self, command: Command) -> List<Text> {
 }
 
 fn Session.show(edit self) -> List<Text> {
-  reply = @game.show(@pose)
-  narration.her_reply(@game, reply)
+  before = @game
+  exchange = @game.show(@pose)
+  lines = narration.her_reply(before, exchange)
+  if exchange.agreement() is none { return lines }
+  lines + @close_day(before, :signing)
 }
 
 fn Session.act(edit self, conduct: Conduct) -> List<Text> {
@@ -49,8 +53,12 @@ fn Session.act(edit self, conduct: Conduct) -> List<Text> {
   if @has_unshown_gesture() { lines.push("(You didn't show her that last pose.)") }
   before = @game
   outcome = @game.act(conduct)
+  lines + @close_day(before, outcome)
+}
+
+fn Session.close_day(edit self, before: Game, outcome: Outcome) -> List<Text> {
   @pose = Pose {}
-  lines + narration.evening(before, @game, outcome) + narration.morning(@game)
+  narration.evening(before, @game, outcome) + narration.morning(@game)
 }
 
 fn Session.has_unshown_gesture(self) -> Bool {
