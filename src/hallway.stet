@@ -1,6 +1,10 @@
 // The hallway, and what the cats contend for in it.
 
-pub type Matter = hallway | radiator | bowl
+pub table Matter | treaty: Str {
+  hallway        | "the Hallway Convention"
+  radiator       | "the Radiator Accord"
+  bowl           | "the Peace of the Bowl"
+}
 
 // Why the other cat is in the hallway. `stake` is how much she wants to get through first.
 pub table Errand | matter: Matter | stake: Int | purpose: Str {

@@ -3,9 +3,15 @@ import ./hallway { Matter }
 import ./pose { Conduct, Gesture }
 import ./rival { Mood }
 import ./sight { Sight }
+import ./treaty { Terms, proposal }
 
 // It takes a Sight, so that a subtitle can't give away a part that the player can't see.
 pub fn her_subtitle(sight: Sight, matter: Matter, mood: Mood) -> Text uses nothing {
+  if proposal(sight, :her) is some(terms) {
+    return "We lay before you {matter.treaty}, to which we have already assented. {offer(terms)}"
+  }
+
+  if sight.pose.eyes == :blink { return "We assent to {matter.treaty}. {ratification(mood)}" }
   match sight.pose.gestures().filter_map(gesture => promised_conduct(gesture)) {
     [] => "We are present."
     [only] => opening(mood, only)
@@ -18,6 +24,19 @@ pub fn her_subtitle(sight: Sight, matter: Matter, mood: Mood) -> Text uses nothi
 
 fn promised_conduct(gesture: Gesture) -> Conduct? {
   if gesture.promise is :conduct(conduct) { conduct } else { none }
+}
+
+table offer(terms: Terms) -> Str {
+  :she_first => "It provides that we shall always go first, and that you may watch."
+  :turns     => "It provides that you and we shall take turns, beginning, naturally, with us."
+  :you_first => "It provides that you shall always go first."
+}
+
+table ratification(mood: Mood) -> Str {
+  :drowsy   => "That was a blink, and not the beginning of a nap."
+  :gracious => "We had always hoped that it would come to this."
+  :brisk    => "Have a copy left somewhere that we can sit on it."
+  :prickly  => "It is not to be inferred that we like you."
 }
 
 table opening(mood: Mood, conduct: Conduct) -> Str {

@@ -4,7 +4,10 @@ import unicode/wrapping
 const width = 76
 const indent = "    "
 
-pub fn paragraph(text: Str) -> List<Text> { wrap(text, width) }
+// An empty text takes no lines.
+pub fn paragraph(text: Str) -> List<Text> {
+  if text.is_empty() { [] } else { wrap(text, width) }
+}
 
 pub fn caption(text: Str) -> List<Text> {
   wrap("\"{text}\"", width - indent.size).map(line => "{indent}{line}")

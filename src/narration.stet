@@ -9,11 +9,13 @@ import ./rival { Mood }
 import ./sight { Cover, Sight }
 import ./subtitles { Situation, subtitle }
 import ./treaty { Exchange }
+import ./treaty_narration
 
 pub fn morning(game: Game) -> List<Text> {
   today = game.today
-  ["", "=== Day {game.day}: the {today.errand.matter.name} ==="]
+  ["", "=== Day {game.day}: the {game.matter().name} ==="]
     + paragraph("The Duchess is {today.errand.purpose}. {temper(today.mood)} {view(today.cover)}")
+    + paragraph(treaty_narration.reminder(game))
 }
 
 table temper(mood: Mood) -> Str {
@@ -31,7 +33,7 @@ table view(cover: Cover) -> Str {
 }
 
 pub fn your_pose(game: Game, pose: Pose) -> List<Text> {
-  situation = Situation { matter: game.today.errand.matter, cover: game.today.cover }
+  situation = Situation { matter: game.matter(), cover: game.today.cover, draft: game.talks.draft }
   ["You: {pose.label()}"] + caption(subtitle(pose, situation))
 }
 
@@ -44,8 +46,9 @@ pub fn her_reply(game: Game, exchange: Exchange) -> List<Text> {
 
   portrait.standoff(exchange.yours, reply, today.cover)
     + ["The Duchess: {parts.join(", ")}"]
-    + caption(her_subtitle(reply, today.errand.matter, today.mood))
-    + [forecast(game, exchange.yours)]
+    + caption(her_subtitle(reply, game.matter(), today.mood))
+    + paragraph(if exchange.her_assent() is none { forecast(game, exchange.yours) } else { "" })
+    + paragraph(treaty_narration.progress(game, exchange))
 }
 
 fn forecast(game: Game, sight: Sight) -> Text {
@@ -63,6 +66,11 @@ pub fn evening(before: Game, after: Game, outcome: Outcome) -> List<Text> {
   paragraph(ending(outcome, before.day % 2 == 0))
     + Gesture.all.filter_map(gesture => verdict(before, after, gesture))
     + [relations(before.relations, after.relations)]
+    + if outcome is :signing and after.is_at_peace() {
+      treaty_narration.epilogue(after)
+    } else {
+      []
+    }
 }
 
 table ending(outcome: Outcome, is_even_day: Bool) -> Str {

@@ -1,6 +1,7 @@
 // The sentences that the player's subtitles are made of.
 import ./hallway { Matter }
 import ./pose { Conduct, Part, Promise }
+import ./treaty { Terms }
 
 // The first gesture of a pose states the position.
 pub table opening(part: Part, conduct: Conduct, matter: Matter) -> Str {
@@ -60,6 +61,18 @@ pub table hedge(part: Part) -> Str {
   :eyes => "I am, er, obliged to add that"
 }
 
+pub table proposal(terms: Terms) -> Str {
+  :she_first => "your precedence be recognized in perpetuity"
+  :turns     => "we take turns, like civilized predators"
+  :you_first => "my precedence be recognized in perpetuity"
+}
+
+pub table provision(terms: Terms) -> Str {
+  :she_first => "you shall go first"
+  :turns     => "we shall take turns"
+  :you_first => "I shall go first"
+}
+
 // A gesture that the other cat can't see.
 pub table aside(promise: Promise) -> Str {
   :conduct(:yield) => "I am prepared to fold at once."
@@ -71,7 +84,6 @@ pub table aside(promise: Promise) -> Str {
 pub const retraction = "Kindly disregard my tail, which does not speak for this government."
 pub const muddle = "I trust that this is clear."
 pub const no_comment = "I am a cat, and I am here. I have no further statement at this time."
-pub const greeting = "I come in a spirit of friendship."
-pub const awkward_greeting = "This is, you understand, a friendly ultimatum."
+pub const ultimatum = "This is, you understand, a friendly ultimatum."
 pub const goodwill = "I mean you no harm."
 pub const awkward_goodwill = "I mean you no harm, apart from the harm described above."

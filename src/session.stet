@@ -44,8 +44,13 @@ fn Session.show(edit self) -> List<Text> {
   before = @game
   exchange = @game.show(@pose)
   lines = narration.her_reply(before, exchange)
-  if exchange.agreement() is none { return lines }
-  lines + @close_day(before, :signing)
+  if exchange.agreement() is not none { return lines + @close_day(before, :signing) }
+
+  // These two last for one showing, so that a leftover blink can't assent to her next offer, and a
+  // leftover proposal can't get in the way of accepting it.
+  if @pose.eyes == :blink { @pose.relax(:eyes) }
+  if @pose.tail == :up { @pose.relax(:tail) }
+  lines
 }
 
 fn Session.act(edit self, conduct: Conduct) -> List<Text> {

@@ -27,3 +27,17 @@ test "each day begins with a relaxed pose" {
   expect sitting.play(["ears flat", "show", "push", "tail low"])
     .starts_with("You: ears relaxed, tail low, eyes relaxed")
 }
+
+test "showing twice doesn't accept her offer, but a fresh blink does" {
+  var sitting = Session(Game(1))
+  expect sitting.play(["blink", "show", "yield", "blink", "show"]).contains("We lay before you")
+  var undecided = copy sitting
+  _ = undecided.play(["show"])
+  expect undecided.game.treaties.is_empty()
+  expect sitting.play(["blink", "show"]).contains("SIGNED: the Radiator Accord. She goes first.")
+}
+
+test "she says why she declines" {
+  var sitting = Session(Game(1))
+  expect sitting.play(["tail up", "show"]).contains("She declines: she doesn't yet trust your slow")
+}

@@ -3,28 +3,33 @@ import ./hallway { Matter }
 import ./phrasebook
 import ./pose { Conduct, Part, Pose }
 import ./sight { Cover, Sight }
+import ./treaty { Terms, assent, proposal }
 
 // All that a subtitle depends on, besides the pose.
-pub data Situation { matter: Matter, cover: Cover = :nothing }
+pub data Situation { matter: Matter, cover: Cover = :nothing, draft: Terms? = none }
 
 // A hidden part becomes an aside, so that the rest is exactly what the other cat is told.
 pub fn subtitle(pose: Pose, situation: Situation) -> Text uses nothing {
   cover = situation.cover
-  said = statement(Sight(pose, cover).pose, situation)
+  said = statement(Sight(pose, cover), situation)
   hidden_part = cover.hides else return said
   hidden = pose.at(hidden_part) else return said
   "{said} (Off the record, {cover.place}: {phrasebook.aside(hidden.promise)})"
 }
 
-fn statement(pose: Pose, situation: Situation) -> Text {
+fn statement(sight: Sight, situation: Situation) -> Text {
+  pose = sight.pose
+  treaty = situation.matter.treaty
   var sentences = position(pose, situation.matter)
-  is_threat = pose.threatens()
-  if pose.tail == :up {
-    sentences.push(if is_threat { phrasebook.awkward_greeting } else { phrasebook.greeting })
+  if proposal(sight, :you) is some(terms) {
+    sentences.push("I propose, as {treaty}, that {phrasebook.proposal(terms)}.")
+    if pose.threatens() { sentences.push(phrasebook.ultimatum) }
   }
 
-  if pose.eyes == :blink {
-    sentences.push(if is_threat { phrasebook.awkward_goodwill } else { phrasebook.goodwill })
+  if assent(sight, :you, situation.draft) is some(terms) {
+    sentences.push("I hereby assent that {phrasebook.provision(terms)}.")
+  } else if pose.eyes == :blink {
+    sentences.push(if pose.threatens() { phrasebook.awkward_goodwill } else { phrasebook.goodwill })
   }
 
   if sentences.is_empty() { phrasebook.no_comment } else { sentences.join(" ") }

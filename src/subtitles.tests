@@ -18,7 +18,13 @@ expect in_hallway([:aside, :lashing, :away]).ends_with(phrasebook.retraction)
 expect in_hallway([:aside, :lashing, :narrowed]).ends_with(phrasebook.muddle)
 expect in_hallway([:flat, :blink]).ends_with(phrasebook.awkward_goodwill)
 
-test "every part counts, so no two poses share a subtitle" (situation: Situation) {
+test "every part counts, so no two poses share a subtitle" {
+  situation = Situation {
+    matter: each(Matter.all),
+    cover: each(Cover.all),
+    draft: each(none, :she_first, :turns, :you_first),
+  }
+
   poses = all_poses()
   expect Set.of(poses.map(pose => subtitle(pose, situation))).size == poses.size
 }
@@ -39,4 +45,15 @@ test "a hidden part is an aside, and doesn't qualify the position" {
     == in_hallway([:aside])
       + " (Off the record, behind the laundry basket: I am measuring the distance.)"
   expect subtitle(pose_of([:aside]), situation) == in_hallway([:aside])
+}
+
+test "a blink at a draft is subtitled as assent to its terms" {
+  expect subtitle(pose_of([:blink]), Situation { matter: :bowl, draft: :she_first })
+    == "I hereby assent that you shall go first."
+}
+
+test "a proposal is subtitled with the terms that she can see" {
+  expect in_hallway([:flat, :up]).contains("that my precedence be recognized")
+  expect subtitle(pose_of([:flat, :up]), Situation { matter: :hallway, cover: :coat })
+    .starts_with("I propose, as the Hallway Convention, that we take turns")
 }

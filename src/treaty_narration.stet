@@ -1,0 +1,83 @@
+// Tells the player where the treaties stand.
+import ./diplomacy { Objection, blink_threshold }
+import ./game { Game }
+import ./hallway { Matter }
+import ./layout { paragraph }
+import ./treaty { Exchange, Terms, proposal }
+
+table summary(terms: Terms) -> Str {
+  :she_first => "She goes first."
+  :turns     => "You take turns."
+  :you_first => "You go first."
+}
+
+// What today's treaty asks of the player. It's empty if there's none.
+pub fn reminder(game: Game) -> Text {
+  treaty = game.matter().treaty
+  match game.entitled() {
+    some(:her) => "Under {treaty}, she goes first today. Yield, or you break it."
+    some(:you) => "Under {treaty}, you go first today. Hold, and she will give way."
+    none => ""
+  }
+}
+
+// What an exchange did for the treaty, given the game before it. It's empty if none came up.
+pub fn progress(game: Game, exchange: Exchange) -> Text {
+  if exchange.agreement() is some(terms) {
+    return "SIGNED: {game.matter().treaty}. {summary(terms)}"
+  }
+
+  var sentences = List<Text>()
+  if proposal(exchange.yours, :you) is some(terms)
+      and game.position().objection(terms) is some(why) {
+    sentences.push("She declines: {reason(why, game)}")
+  }
+
+  if exchange.her_assent() is some(terms) {
+    sentences.push(
+      "On the table: {summary(terms)} To sign, blink and show. Anything else drops it."
+    )
+  }
+
+  sentences.join(" ")
+}
+
+fn reason(objection: Objection, game: Game) -> Text {
+  match objection {
+    :cannot_see_eyes => "nothing can be signed in this glare, since a blink can't be seen."
+    :already_in_force => "those are the terms that you already have."
+    :doubts_blink => "she doesn't yet trust your slow blink. It's at {game.memory.trust(:blink).percent()}%, and has to "
+      + "be above {blink_threshold.percent()}%. Blink, and then don't push."
+    :needs_goodwill(level) =>
+      "she doesn't like you enough. Today those terms need goodwill {level}, and "
+        + "you have {game.relations.goodwill}."
+    :needs_respect(level) =>
+      "she doesn't take you seriously. Those terms need respect {level}, and you "
+        + "have {game.relations.respect}."
+  }
+}
+
+pub fn treaty_list(game: Game) -> List<Text> {
+  Matter.all.map(matter => {
+    status = game.terms_on(matter).map(terms => summary(terms)) else "No treaty."
+    "  {"{matter.name}:".pad_end(10)}{status}"
+  })
+}
+
+pub fn epilogue(game: Game) -> List<Text> {
+  advantage = Matter.all.count(matter => game.terms_on(matter) == :you_first)
+    - Matter.all.count(matter => game.terms_on(matter) == :she_first)
+  ["", "*** PEACE IN OUR HALLWAY, after {(game.day - 1).with_noun("day", "days")} ***"]
+    + treaty_list(game)
+    + paragraph(
+      "{judgment(advantage)} You may stay, to keep the peace or improve its terms, or quit."
+    )
+}
+
+table judgment(advantage: Int) -> Str {
+  3     => "History will call you the Sun Cat. The Duchess will call it her own idea."
+  1..=2 => "History will call you a Great Power, and the Duchess will not call you at all."
+  0     => "History will call it a Concert of Equals. You are found asleep in one heap."
+  -3    => "History will call you the Doormat. It is warm work, and you are much loved."
+  else  => "History will call you a Junior Partner, with full rights to the second-best sunbeam."
+}
