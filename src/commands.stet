@@ -8,6 +8,9 @@ pub type Command =
   | list_gestures(Part)
   | show
   | act(Conduct)
+  | look
+  | status
+  | help
   | quit
 
 // Returns none for a line that isn't a command. Case and spacing don't matter.
@@ -19,6 +22,9 @@ pub fn parse(line: Str) -> Command? {
     ["yield"] | ["after", "you"] => :act(:yield)
     ["hold"] => :act(:hold)
     ["push"] => :act(:push)
+    ["look"] => :look
+    ["status"] => :status
+    ["help"] | ["?"] => :help
     ["quit"] => :quit
     ["slow", "blink"] => :set(:blink)
     [word] => if Part.from_name(word) is some(part) {

@@ -1,9 +1,10 @@
 // One sitting at the game: it takes the player's lines, and returns the lines to print.
 import ./commands { Command }
 import ./game { Game }
+import ./guide
 import ./narration
 import ./outcome { Outcome }
-import ./pose { Conduct, Gesture, Part, Pose }
+import ./pose { Conduct, Pose }
 import ./sight { Sight }
 
 // The pose is only a rehearsal until it's shown, so it isn't part of the game.
@@ -15,11 +16,11 @@ pub type Session {
 
 pub fn Session.new(take game: Game) -> Session { Session { game } }
 
-pub fn Session.welcome(self) -> List<Text> { narration.morning(@game) }
+pub fn Session.welcome(self) -> List<Text> { guide.introduction() + narration.morning(@game) }
 
 pub fn Session.respond(edit self, line: Str) -> List<Text> {
   if line.is_blank() { return [] }
-  command = commands.parse(line) else return ["No cat has ever done that."]
+  command = commands.parse(line) else return ["No cat has ever done that. Try `help`."]
   @obey(command)
 }
 
@@ -28,9 +29,12 @@ fn Session.obey(edit self, command: Command) -> List<Text> {
     :set(gesture) => @pose.set(gesture)
     :relax(part) => @pose.relax(part)
     :relax_all => @pose = Pose {}
-    :list_gestures(part) => return [gesture_list(part)]
+    :list_gestures(part) => return guide.gestures_of(part)
     :show => return @show()
     :act(conduct) => return @act(conduct)
+    :look => return narration.morning(@game) + narration.your_pose(@game, @pose)
+    :status => return guide.status(@game)
+    :help => return guide.help()
     :quit => {
       @has_quit = true
       return ["The talks are adjourned for a nap."]
@@ -69,9 +73,4 @@ fn Session.close_day(edit self, before: Game, outcome: Outcome) -> List<Text> {
 fn Session.has_unshown_gesture(self) -> Bool {
   visible = Sight(@pose, @game.today.cover).pose
   not visible.gestures().all(gesture => @game.talks.latest.pose.at(gesture.part) == gesture)
-}
-
-fn gesture_list(part: Part) -> Text {
-  names = Gesture.all.filter(gesture => gesture.part == part).map(gesture => gesture.name)
-  "Try {part.name} with one of: {names.join(", ")}, relaxed."
 }

@@ -1,3 +1,5 @@
+import ./pose { Gesture }
+
 // What the last of these lines prints.
 fn Session.play(edit self, lines: [Str]) -> Text {
   var printed = ""
@@ -40,4 +42,18 @@ test "showing twice doesn't accept her offer, but a fresh blink does" {
 test "she says why she declines" {
   var sitting = Session(Game(1))
   expect sitting.play(["tail up", "show"]).contains("She declines: she doesn't yet trust your slow")
+}
+
+test "the ledger shows a bluff" {
+  var sitting = Session(Game(1))
+  expect sitting.play(["ears flat", "show", "hold", "status"])
+    .contains("  ears flat      I'll push        0      1    50%")
+}
+
+test "asking changes nothing" {
+  var sitting = Session(Game(1))
+  _ = sitting.play(["ears flat", "show"])
+  before = sitting
+  expect not sitting.play([each("look", "status", "help", "tail", "ears up", "meow")]).is_empty()
+  expect sitting == before
 }

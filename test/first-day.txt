@@ -1,3 +1,10 @@
+AFTER YOU, SAID THE CAT
+
+The hallway is one cat wide. Every day you meet the Duchess in it. Win her
+over to treaties on the hallway, the radiator and the bowl.
+
+Set a part, such as `ears flat` or `tail low`, and read your subtitle. Then
+`show` her the pose, and `yield`, `hold` or `push`. For the rest, `help`.
 
 === Day 1: the hallway ===
 The Duchess is on her official patrol of the hallway. She is brisk, and has

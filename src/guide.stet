@@ -1,0 +1,81 @@
+// The pages that the player can ask for: the rules, the gestures, and her ledger.
+import ./game { Game }
+import ./outcome { Relations, max_level }
+import ./pose { Gesture, Part, Promise }
+import ./treaty_narration
+
+pub fn introduction() -> List<Text> {
+  """
+    AFTER YOU, SAID THE CAT
+
+    The hallway is one cat wide. Every day you meet the Duchess in it. Win her
+    over to treaties on the hallway, the radiator and the bowl.
+
+    Set a part, such as `ears flat` or `tail low`, and read your subtitle. Then
+    `show` her the pose, and `yield`, `hold` or `push`. For the rest, `help`.
+    """.lines()
+    .map(line => Text(line))
+}
+
+pub fn help() -> List<Text> {
+  """
+    SIGNAL, one part to a line. Each gesture promises what you will do:
+               I'll yield   I'll hold       I'll push      I won't push
+               ears aside   ears forward    ears flat
+               tail low     tail wrapped    tail lashing   tail up
+               eyes away    eyes narrowed   eyes staring   blink
+      relax    relaxes every part, or just one, as in `relax tail`
+      show     shows her the pose, as often as you like
+
+    ACT, to end the day. Every signal that she saw today is then judged.
+      yield    Let her go first. It wins goodwill, and costs a little respect.
+      hold     Stand fast, and go first if she yields, which wins respect.
+      push     Go first, unless she pushes too. It wins respect, at a price.
+    Her ears may bluff, but her tail never lies.
+
+    TREATIES need her goodwill, her respect, and her trust in your blink.
+      tail up  proposes that you take turns on today's matter. With ears flat
+               you go first, and with ears aside she does.
+      blink    assents. It's signed when you both blink at the same terms.
+    A blink or a raised tail lasts for one showing.
+
+    ASK: look, status (her trust, and your treaties), help, quit
+    """.lines()
+    .map(line => Text(line))
+}
+
+pub fn gestures_of(part: Part) -> List<Text> {
+  choices = Gesture.all.filter(gesture => gesture.part == part)
+  ["With your {part.name}, you can say:"]
+    + choices.map(gesture => "  {gesture.label().pad_end(15)}{meaning(gesture.promise)}")
+    + ["  {"{part.name} relaxed".pad_end(15)}nothing"]
+}
+
+table meaning(promise: Promise) -> Str {
+  :conduct(:yield) => "I'll yield"
+  :conduct(:hold)  => "I'll hold"
+  :conduct(:push)  => "I'll push"
+  :peace           => "I won't push"
+}
+
+pub fn status(game: Game) -> List<Text> {
+  Relations { goodwill, respect } = game.relations
+  ["Her ledger:      promises      true  false  trust"]
+    + Gesture.all.map(gesture => ledger_row(game, gesture))
+    + ["Treaties:"]
+    + treaty_narration.treaty_list(game)
+    + [
+      "Goodwill {goodwill}/{max_level}, respect {respect}/{max_level}.",
+      "Times that each has gone first: you {game.score.you}, the Duchess {game.score.her}.",
+    ]
+}
+
+fn ledger_row(game: Game, gesture: Gesture) -> Text {
+  record = game.memory.record(gesture)
+  "  {gesture.label().pad_end(15)}{meaning(gesture.promise).pad_end(12)}"
+    + "{record.kept}".pad_start(6)
+    + "{record.bluff_count()}".pad_start(7)
+    + "{record.trust().percent()}%".pad_start(7)
+}
+
+expect Gesture.all.all(gesture => help().any(line => line.contains(gesture.name)))
