@@ -4,7 +4,7 @@ import ./sight { Cover }
 
 fn position(goodwill: Int, respect: Int, cover: Cover = :nothing) -> Position {
   Position {
-    today: Scene { errand: :draft, mood: :brisk, cover },
+    today: Scene { errand: :chill, mood: :brisk, cover },
     relations: Relations { goodwill, respect },
     blink_trust: Trust { chances: 5, out_of: 7 },
     in_force: none,

@@ -5,7 +5,7 @@ import ./memory { Memory }
 import ./outcome { Cat, Outcome, Relations, outcome_of }
 import ./pose { Conduct, Gesture, Pose }
 import ./rival
-import ./scene { Day, Scene, Seed }
+import ./scene { Day, Past, Scene, Seed }
 import ./sight { Sight }
 import ./treaty { Exchange, Terms, Treaty }
 
@@ -39,7 +39,9 @@ pub fn Game.terms_on(self, matter: Matter) -> Terms? { @treaties.get(matter)?.te
 // Who goes first today by treaty.
 pub fn Game.entitled(self) -> Cat? { @treaties.get(@matter())?.entitled }
 
-pub fn Game.is_at_peace(self) -> Bool { Matter.all.all(matter => @treaties.has(matter)) }
+fn Game.unsettled(self) -> List<Matter> { Matter.all.filter(matter => not @treaties.has(matter)) }
+
+pub fn Game.is_at_peace(self) -> Bool { @unsettled().is_empty() }
 
 pub fn Game.position(self) -> Position {
   Position {
@@ -103,6 +105,7 @@ fn Game.end_day(edit self, outcome: Outcome) {
   if outcome.first == :you { @score.you += 1 }
   if outcome.first == :her { @score.her += 1 }
   @day += 1
-  @today = scene.draw(@seed, @day, outcome.leaves_grudge)
+  past = Past { unsettled: @unsettled(), cover: @today.cover, has_grudge: outcome.leaves_grudge }
+  @today = scene.draw(@seed, @day, past)
   @talks = Talks {}
 }

@@ -23,7 +23,7 @@ test "a signal that was withdrawn still counts, once, and only for that day" {
 }
 
 test "a hidden gesture neither sways her nor counts as a bluff" {
-  var game = meeting(Scene { errand: :draft, mood: :brisk, cover: :basket })
+  var game = meeting(Scene { errand: :chill, mood: :brisk, cover: :basket })
   expect game.show(pose_of([:lashing])).hers.pose == pose_of([:flat])
   _ = game.act(:yield)
   expect game.memory == Memory()
@@ -106,4 +106,48 @@ test "a treaty can be replaced by assent" {
   var game = under_treaty(:she_first)
   _ = game.show(pose_of([:up, :blink]))
   expect game.terms_on(:hallway) == :turns
+}
+
+type Move = show(List<Gesture>) | act(Conduct)
+
+fn Game.play(edit self, moves: [Move]) {
+  for move in moves {
+    match move {
+      :show(gestures) => _ = @show(pose_of(gestures))
+      :act(conduct) => _ = @act(conduct)
+    }
+  }
+}
+
+// A day of a patient player, who keeps every promise and asks only to take turns.
+fn Game.be_diplomatic(edit self) {
+  can_ask =
+    @entitled() is none and @today.cover is :nothing and @position().objection(:turns) is none
+  if can_ask { return @play([:show([:up, :blink])]) }
+  @play([:show([:blink])])
+  wants_respect = @entitled() is none and @relations.respect < 7 and @her_plan() is not :push
+  @play([:act(if wants_respect { :hold } else { :yield })])
+}
+
+fn Game.makes_peace_within(edit self, days: Int) -> Bool {
+  for _ in 0..days {
+    if @is_at_peace() { return true }
+    @be_diplomatic()
+  }
+
+  @is_at_peace()
+}
+
+test "a patient player can make peace after any history" (seed: Seed, moves: List<Move>) {
+  var game = Game(seed)
+  game.play(moves)
+
+  // It takes four honest blinks to make up for a false one.
+  expect game.makes_peace_within(300 + 4 * game.memory.record(:blink).bluff_count())
+}
+
+test "a patient player can make peace after a hundred days of lies" {
+  var game = Game(u32(each(0..20)))
+  for _ in 0..100 { game.play([:show([:aside, :up, :blink]), :act(:push)]) }
+  expect game.makes_peace_within(700)
 }

@@ -12,7 +12,7 @@ pub table Errand | matter: Matter | stake: Int | purpose: Str {
   patrol         | :hallway       | 5          | "on her official patrol of the hallway"
   moth           | :hallway       | 8          | "in hot pursuit of a moth, down the hallway"
   nap            | :radiator      | 4          | "drifting toward the radiator for her third nap"
-  draft          | :radiator      | 6          | "bound for the radiator, having felt a draft"
+  chill          | :radiator      | 6          | "bound for the radiator, having felt a chill"
   frost          | :radiator      | 8          | "racing for the radiator, with snow on her paws"
   inspection     | :bowl          | 4          | "off to check that the bowl is still there"
   breakfast      | :bowl          | 7          | "heading for the bowl, four minutes late to eat"

@@ -85,7 +85,7 @@ table ending(outcome: Outcome, is_even_day: Bool) -> Str {
   :she_shoved      | false => "You hold. She pushes through, and you are filed against the wall."
   :she_shoved      | true  => "You hold. She walks over you, one foot at a time, and goes first."
   :you_swept_by    | false => "You push. She has already stepped aside, and finds it all a little loud."
-  :you_swept_by    | true  => "You thunder past a cat who was giving way. She notes the draft."
+  :you_swept_by    | true  => "You thunder past a cat who was giving way. She notes the breeze."
   :you_shoved      | false => "You push. She is sitting there, and then she is sitting somewhere else."
   :you_shoved      | true  => "You shove past her while she sits. A formal protest is left in a slipper."
   :scuffle         | false => "You both push. There is a frank exchange of fur, and nobody gets through."

@@ -23,10 +23,10 @@ test "a second gesture can convince her where one doesn't" {
 test "a threat stops working once it has been a bluff, but a fresh one still works" {
   var memory = Memory()
   threat = Sight(pose_of([:flat]), :nothing)
-  expect plan(:brisk, :draft, memory, threat) == :yield
+  expect plan(:brisk, :chill, memory, threat) == :yield
   memory.note_bluff(:flat, :yield)
-  expect plan(:brisk, :draft, memory, threat) == :push
-  expect plan(:brisk, :draft, memory, Sight(pose_of([:staring]), :nothing)) == :yield
+  expect plan(:brisk, :chill, memory, threat) == :push
+  expect plan(:brisk, :chill, memory, Sight(pose_of([:staring]), :nothing)) == :yield
 }
 
 test "her tail always tells her plan" {

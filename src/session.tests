@@ -32,11 +32,12 @@ test "each day begins with a relaxed pose" {
 
 test "showing twice doesn't accept her offer, but a fresh blink does" {
   var sitting = Session(Game(1))
-  expect sitting.play(["blink", "show", "yield", "blink", "show"]).contains("We lay before you")
+  expect sitting.play(["blink", "show", "yield", "yield", "blink", "show"])
+    .contains("We lay before you")
   var undecided = copy sitting
   _ = undecided.play(["show"])
   expect undecided.game.treaties.is_empty()
-  expect sitting.play(["blink", "show"]).contains("SIGNED: the Radiator Accord. She goes first.")
+  expect sitting.play(["blink", "show"]).contains("SIGNED: the Peace of the Bowl. She goes first.")
 }
 
 test "she says why she declines" {

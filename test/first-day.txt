@@ -27,6 +27,7 @@ You hold. She discovers an urgent need to wash, and you stroll by.
   Goodwill 3/10, respect 4/10 (+2)
 
 === Day 2: the radiator ===
-The Duchess is bound for the radiator, having felt a draft. She is brisk,
-and has a great deal of nothing to get through.
+The Duchess is bound for the radiator, having felt a chill. She is gracious,
+having been told that she is beautiful. The laundry basket is out: neither
+can see the other's tail.
 The talks are adjourned for a nap.
