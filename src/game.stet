@@ -1,4 +1,5 @@
 // The state of a game, and the two moves that change it: showing a pose, and acting.
+import json { Json }
 import ./diplomacy { Position }
 import ./hallway { Matter }
 import ./memory { Memory }
@@ -30,7 +31,21 @@ pub type Game {
   pub readonly score: Score = Score {},
 }
 
+pub Game is Json { is_saved = true }
+
 pub fn Game.new(seed: Seed) -> Game { Game { seed } }
+
+// No game gets this far, and her arithmetic has room for a thousand times as many days.
+const implausible_day = 1_000_000_000
+
+// Whether a game that was read from a file could have been played. Each count rises by at most one
+// a day.
+pub fn Game.has_plausible_counts(self) -> Bool {
+  @day < implausible_day and @score.you + @score.her < @day and Gesture.all.all(gesture => {
+    record = @memory.record(gesture)
+    record.kept + record.bluff_count() < @day
+  })
+}
 
 pub fn Game.matter(self) -> Matter { @today.errand.matter }
 

@@ -151,3 +151,10 @@ test "a patient player can make peace after a hundred days of lies" {
   for _ in 0..100 { game.play([:show([:aside, :up, :blink]), :act(:push)]) }
   expect game.makes_peace_within(700)
 }
+
+test "any game that was played can be saved and read back" (seed: Seed, moves: List<Move>) {
+  var game = Game(seed)
+  game.play(moves)
+  expect json.decode_saved<Game>(json.encode(game)) == game
+  expect game.has_plausible_counts()
+}

@@ -1,5 +1,8 @@
 // These tests run the real main on a simulated machine.
-import server/scenarios { CommandResult, run_command }
+import server/scenarios {
+  CommandResult, becomes_true, check_all_or_nothing, read_file, run_command, start_command,
+  write_file,
+}
 
 fn with_game(scene: fn()) { scenarios.run(main, autostart: false, scene) }
 
@@ -22,5 +25,71 @@ test "a line that isn't text is refused like any other nonsense" with scenarios 
     played = run_command("", input: [0xff, 0x1b, '\n'])
     expect played.exit_code == 0
     expect played.stdout.contains("No cat has ever done that.")
+  })
+}
+
+test "a game that's saved after every move ends up the same as one played at a sitting"
+    with scenarios {
+  moves = ["flat\nshow\n", "yield\n", "blink\nshow\n", "yield\n", "blink\nshow\n", "blink\nshow\n"]
+  with_game(() => {
+    _ = run_command("whole --seed 1", input: moves.join(""))
+    for move in moves {
+      expect run_command("pieces --seed 1", input: move).exit_code == 0
+    }
+
+    expect read_file("pieces") == read_file("whole")
+    expect run_command("pieces", input: "status\n").stdout.contains("bowl:     She goes first.")
+  })
+}
+
+test "quitting doesn't make her forget a signal" with scenarios {
+  with_game(() => {
+    _ = run_command("cats", input: "flat\nshow\nquit\n")
+    resumed = run_command("cats", input: "yield\n").stdout
+    expect resumed.contains("Today she has already seen: ears flat.")
+    expect resumed.contains("ears flat: A BLUFF")
+  })
+}
+
+test "a file that isn't a saved game is refused, and left alone" with scenarios {
+  contents = each(
+    "",
+    "Dear diary",
+    `{"seed":1,"whiskers":2}`,
+    `{"seed":1,"day":9223372036854775807}`,
+    `{"seed":1,"memory":{"records":[["flat",{"kept":72057594037927936}]]}}`,
+    `{"seed":1,"talks":{"latest":{"pose":{"ears":"blink"}}}}`,
+  )
+
+  with_game(() => {
+    write_file("cats", contents)
+    expect run_command("cats", input: "push\n") == CommandResult {
+      exit_code: 1,
+      stderr: "after-you: can't use the file: it isn't a saved game, so it was left alone\n",
+    }
+
+    expect read_file("cats") == contents
+  })
+}
+
+test "of two sittings that move at once in one file, one is saved and the other is told"
+    with scenarios {
+  with_game(() => {
+    _ = run_command("cats --seed 1")
+    sittings = [start_command("cats"), start_command("cats")]
+    expect becomes_true(5s, () => sittings.all(sitting => sitting.stdout().contains("Day 1")))
+    sittings[0].type_text("yield\nquit\n")
+    sittings[1].type_text("push\nquit\n")
+    codes = sittings.map(sitting => sitting.wait_for_exit(1m))
+    expect codes == [0, 1] or codes == [1, 0]
+    score = if codes[0] == 0 { "you 0, the Duchess 1" } else { "you 1, the Duchess 0" }
+    expect run_command("cats", input: "status\n").stdout.contains(score)
+  })
+}
+
+test "whatever fails, a move is saved whole or not at all" with scenarios {
+  with_game(() => {
+    _ = run_command("cats --seed 1")
+    check_all_or_nothing("cats", input: "flat\nshow\n")
   })
 }

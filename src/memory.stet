@@ -1,4 +1,5 @@
 // What the other cat remembers of each gesture, and what she therefore expects.
+import json { Json }
 import ./pose { Conduct, Gesture }
 import ./sight { Sight }
 
@@ -32,6 +33,8 @@ pub fn Record.trust(self) -> Trust {
 }
 
 pub type Memory { records: Map<Gesture, Record> = Map() }
+
+pub Memory is Json
 
 pub fn Memory.new() -> Memory { Memory {} }
 

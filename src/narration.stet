@@ -32,6 +32,13 @@ table view(cover: Cover) -> Str {
   :glare   => "The sun is glaring off the mirror: neither can see the other's eyes."
 }
 
+// For a game that's taken up again in the middle of a day.
+pub fn talks_so_far(game: Game) -> List<Text> {
+  seen = game.talks.seen.map(gesture => gesture.label()).join(", ")
+  paragraph("Today she has already seen: {seen}.")
+    + paragraph(if game.talks.draft is some(terms) { treaty_narration.on_table(terms) } else { "" })
+}
+
 pub fn your_pose(game: Game, pose: Pose) -> List<Text> {
   situation = Situation { matter: game.matter(), cover: game.today.cover, draft: game.talks.draft }
   ["You: {pose.label()}"] + caption(subtitle(pose, situation))

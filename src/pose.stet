@@ -35,6 +35,9 @@ pub fn Gesture.label(self) -> Text {
 
 // A part that's none is relaxed, and says nothing.
 pub data Pose { ears: Gesture? = none, tail: Gesture? = none, eyes: Gesture? = none }
+  where suits(ears, :ears) and suits(tail, :tail) and suits(eyes, :eyes)
+
+fn suits(gesture: Gesture?, part: Part) -> Bool { gesture is none or gesture?.part == part }
 
 pub fn Pose.at(self, part: Part) -> Gesture? {
   match part {
@@ -49,6 +52,8 @@ pub fn Pose.set(edit self, gesture: Gesture) { @put(gesture.part, gesture) }
 pub fn Pose.relax(edit self, part: Part) { @put(part, none) }
 
 fn Pose.put(edit self, part: Part, gesture: Gesture?) {
+  require suits(gesture, part)
+
   match part {
     :ears => @ears = gesture
     :tail => @tail = gesture

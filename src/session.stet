@@ -16,7 +16,10 @@ pub type Session {
 
 pub fn Session.new(take game: Game) -> Session { Session { game } }
 
-pub fn Session.welcome(self) -> List<Text> { guide.introduction() + narration.morning(@game) }
+pub fn Session.welcome(self) -> List<Text> {
+  lines = guide.introduction() + narration.morning(@game)
+  if @game.talks.seen.is_empty() { lines } else { lines + narration.talks_so_far(@game) }
+}
 
 pub fn Session.respond(edit self, line: Str) -> List<Text> {
   if line.is_blank() { return [] }

@@ -1,4 +1,5 @@
 // What one cat can see of the other.
+import json { Json }
 import ./pose { Part, Pose }
 
 // Whatever is in the way hides the same part of both cats.
@@ -12,6 +13,8 @@ pub table Cover | hides: Part? | place: Str {
 // A pose without its hidden part. Only this module can make one, so code that's given a Sight has
 // no way to learn what was hidden.
 pub type Sight { pub readonly pose: Pose }
+
+pub Sight is Json
 
 pub fn Sight.new(pose: Pose, cover: Cover) -> Sight {
   claim every part: Part {

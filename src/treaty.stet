@@ -1,5 +1,6 @@
 // How treaties are proposed and assented to. A raised tail proposes, the ears give the terms, and a
 // slow blink assents. All of it is read from what the other side can see.
+import json { Json }
 import ./outcome { Cat }
 import ./pose { Gesture, Pose }
 import ./sight { Sight }
@@ -8,6 +9,8 @@ pub type Terms = she_first | turns | you_first
 
 // `entitled` is who goes first the next time that the matter comes up.
 pub type Treaty { pub readonly terms: Terms, pub readonly entitled: Cat }
+
+pub Treaty is Json
 
 // When the cats take turns, hers is the first: after you.
 pub fn Treaty.new(terms: Terms) -> Treaty {

@@ -33,13 +33,13 @@ pub fn progress(game: Game, exchange: Exchange) -> Text {
     sentences.push("She declines: {reason(why, game)}")
   }
 
-  if exchange.her_assent() is some(terms) {
-    sentences.push(
-      "On the table: {summary(terms)} To sign, blink and show. Anything else drops it."
-    )
-  }
+  if exchange.her_assent() is some(terms) { sentences.push(on_table(terms)) }
 
   sentences.join(" ")
+}
+
+pub fn on_table(terms: Terms) -> Text {
+  "On the table: {summary(terms)} To sign, blink and show. Any other pose drops it."
 }
 
 fn reason(objection: Objection, game: Game) -> Text {
