@@ -2,7 +2,7 @@
 import json { Json }
 import ./diplomacy { Position }
 import ./hallway { Matter }
-import ./memory { Memory }
+import ./memory { Memory, is_false }
 import ./outcome { Cat, Outcome, Relations, outcome_of }
 import ./pose { Conduct, Gesture, Pose }
 import ./rival
@@ -77,7 +77,22 @@ pub fn Game.her_plan(self) -> Conduct {
 }
 
 // Shows her a pose, and gets her reply. If both assent, the treaty is signed and a new day begins.
-pub fn Game.show(edit self, pose: Pose) -> Exchange { @answer(Sight(pose, @today.cover)) }
+pub fn Game.show(edit self, pose: Pose) -> Exchange {
+  spec before = old self
+  spec hidden = before.today.cover.hides
+
+  // She takes note of exactly the gestures that she can see, and judges none of them yet.
+  claim identical(@memory, before.memory)
+  claim if @day == before.day {
+    every gesture: Gesture {
+      @talks.seen.has(gesture)
+        == (before.talks.seen.has(gesture)
+          or (pose.at(gesture.part) == gesture and hidden != gesture.part))
+    }
+  }
+
+  @answer(Sight(pose, @today.cover))
+}
 
 fn Game.answer(edit self, yours: Sight) -> Exchange {
   @talks.latest = yours
@@ -95,6 +110,19 @@ fn Game.answer(edit self, yours: Sight) -> Exchange {
 
 // Both cats act at once. She judges the day's signals by what the player did, and a new day begins.
 pub fn Game.act(edit self, conduct: Conduct) -> Outcome {
+  spec before = old self
+  spec is_breach = before.entitled() == :her and conduct != :yield
+
+  // She trusts a signal less if it proved false, and only then.
+  claim every gesture: Gesture {
+    @memory.trust(gesture).is_below(before.memory.trust(gesture))
+      == ((before.talks.seen.has(gesture) and is_false(gesture, conduct, is_breach))
+        or (gesture == :blink and is_breach))
+  }
+
+  // Nothing is held against the player tomorrow.
+  claim @talks.seen.is_empty() and @talks.draft is none
+
   outcome: Outcome = match (@entitled(), conduct) {
     (some(:her), :yield) => :you_kept_treaty
     (some(:her), _) => :breach

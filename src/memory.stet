@@ -20,6 +20,8 @@ pub data Record { kept: Count = 0, bluffs: [Count; 3] = [0; 3] }
 pub data Trust { chances: Int, out_of: Int }
 
 pub fn Trust.is_below(self, other: Trust) -> Bool {
+  claim result == (@chances * other.out_of < other.chances * @out_of)
+
   i128(@chances) * other.out_of < i128(other.chances) * @out_of
 }
 
@@ -42,9 +44,29 @@ pub fn Memory.record(self, gesture: Gesture) -> Record { @records.get(gesture) e
 
 pub fn Memory.trust(self, gesture: Gesture) -> Trust { @record(gesture).trust() }
 
+// When a signal proves false. This is written out apart from the gestures' table, to check it.
+pub spec fn is_false(gesture: Gesture, conduct: Conduct, is_breach: Bool) -> Bool {
+  match gesture {
+    :aside | :low | :away => conduct != :yield
+    :forward | :wrapped | :narrowed => conduct != :hold
+    :flat | :lashing | :staring => conduct != :push
+    :up | :blink => conduct == :push or is_breach
+  }
+}
+
 // Compares each of a day's signals with what the player then did. To break a treaty is to break the
 // peace, even without a push.
 pub fn Memory.judge(edit self, signals: Set<Gesture>, conduct: Conduct, is_breach: Bool) {
+  claim every gesture: Gesture {
+    if not signals.has(gesture) {
+      @record(gesture) == (old self).record(gesture)
+    } else if is_false(gesture, conduct, is_breach) {
+      @trust(gesture).is_below((old self).trust(gesture))
+    } else {
+      (old self).trust(gesture).is_below(@trust(gesture))
+    }
+  }
+
   for gesture in signals {
     is_kept = gesture.is_kept_by(conduct) and not (is_breach and gesture.promise is :peace)
     if is_kept { @note_kept(gesture) } else { @note_bluff(gesture, conduct) }
