@@ -4,7 +4,7 @@ import ./diplomacy { Position }
 import ./hallway { Matter }
 import ./memory { Memory, is_false }
 import ./outcome { Cat, Outcome, Relations, outcome_of }
-import ./pose { Conduct, Gesture, Pose }
+import ./pose { Conduct, Gesture, Part, Pose }
 import ./rival
 import ./scene { Day, Past, Scene, Seed }
 import ./sight { Sight }
@@ -76,6 +76,16 @@ pub fn Game.her_plan(self) -> Conduct {
   }
 }
 
+// The terms that the player's pose visibly assents to, written out apart from the code that reads
+// it.
+spec fn visible_assent(pose: Pose, hidden: Part?, draft: Terms?) -> Terms? {
+  if hidden == :eyes or pose.eyes != :blink { return none }
+  if hidden == :tail or pose.tail != :up { return draft }
+  if hidden != :ears and pose.ears == :flat { return :you_first }
+  if hidden != :ears and pose.ears == :aside { return :she_first }
+  :turns
+}
+
 // Shows her a pose, and gets her reply. If both assent, the treaty is signed and a new day begins.
 pub fn Game.show(edit self, pose: Pose) -> Exchange {
   spec before = old self
@@ -89,6 +99,29 @@ pub fn Game.show(edit self, pose: Pose) -> Exchange {
         == (before.talks.seen.has(gesture)
           or (pose.at(gesture.part) == gesture and hidden != gesture.part))
     }
+  }
+
+  // A treaty is made exactly when the player assents to terms that she accepts. It has those terms,
+  // and no other treaty is touched.
+  spec asked = visible_assent(pose, hidden, before.talks.draft)
+  spec is_agreed = asked is some(terms) and before.position().objection(terms) is none
+  claim result.agreement() == if is_agreed { asked } else { none }
+  claim every matter: Matter {
+    if is_agreed and matter == before.matter() {
+      @terms_on(matter) == asked
+    } else {
+      @treaties.get(matter) == before.treaties.get(matter)
+    }
+  }
+
+  // Whatever her reasons, no treaty comes about unless each cat has seen the other blink.
+  claim if @treaties != before.treaties {
+    hidden != :eyes and pose.eyes == :blink and result.hers.pose.eyes == :blink
+  }
+
+  // A draft is only left on the table by her blink, and it has the terms that she signaled.
+  claim if @talks.draft is not none {
+    result.hers.pose.eyes == :blink and @talks.draft == result.her_assent()
   }
 
   @answer(Sight(pose, @today.cover))
@@ -118,6 +151,17 @@ pub fn Game.act(edit self, conduct: Conduct) -> Outcome {
     @memory.trust(gesture).is_below(before.memory.trust(gesture))
       == ((before.talks.seen.has(gesture) and is_false(gesture, conduct, is_breach))
         or (gesture == :blink and is_breach))
+  }
+
+  // Acting makes no treaty, and ends one only if the player takes her turn.
+  claim every matter: Matter {
+    @terms_on(matter)
+      == if is_breach and matter == before.matter() { none } else { before.terms_on(matter) }
+  }
+
+  // On the player's day, she never goes first, and lets the player through.
+  claim if before.entitled() == :you {
+    result.first == if conduct == :yield { none } else { :you }
   }
 
   // Nothing is held against the player tomorrow.

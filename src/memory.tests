@@ -34,3 +34,16 @@ test "trust has no floor" {
     expect memory.trust(:aside).is_below(earlier)
   }
 }
+
+test "her trust in a gesture is just how much she expects what it promises" (
+  conducts: List<Conduct>,
+) {
+  var memory = Memory()
+  for conduct in conducts {
+    memory.judge(Set.of([Gesture.flat]), conduct, is_breach: false)
+  }
+
+  weights = memory.expectations([:flat])
+  trust = memory.trust(:flat)
+  expect weights[Int(Conduct.push)] == trust.chances and weights.sum() == trust.out_of
+}

@@ -9,6 +9,8 @@ pub type Terms = she_first | turns | you_first
 
 // `entitled` is who goes first the next time that the matter comes up.
 pub type Treaty { pub readonly terms: Terms, pub readonly entitled: Cat }
+  claim if @terms is :you_first { @entitled is :you }
+  claim if @terms is :she_first { @entitled is :her }
 
 pub Treaty is Json
 
