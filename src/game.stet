@@ -72,7 +72,12 @@ pub fn Game.her_plan(self) -> Conduct {
   match @entitled() {
     some(:you) => :yield
     some(:her) => :hold
-    none => rival.plan(@today.mood, @today.errand, @memory, @talks.latest)
+    none => {
+      plan = rival.plan(@today.mood, @today.errand, @memory, @talks.latest)
+
+      // She blinked at the draft, and her blink promises peace as the player's does.
+      if plan is :push and @talks.draft is not none { :hold } else { plan }
+    }
   }
 }
 
@@ -124,14 +129,20 @@ pub fn Game.show(edit self, pose: Pose) -> Exchange {
     result.hers.pose.eyes == :blink and @talks.draft == result.her_assent()
   }
 
+  // Her tail never lies.
+  claim if @day == before.day and result.hers.pose.tail is some(tail) {
+    not is_false(tail, @her_plan(), false)
+  }
+
   @answer(Sight(pose, @today.cover))
 }
 
 fn Game.answer(edit self, yours: Sight) -> Exchange {
   @talks.latest = yours
   @talks.seen.extend(yours.pose.gestures())
-  reply = @position().answer(yours, @talks.draft) else rival.posture(@her_plan(), @today.mood)
-  exchange = Exchange { draft: @talks.draft, yours, hers: Sight(reply, @today.cover) }
+  draft = @talks.draft.take()
+  reply = @position().answer(yours, draft) else rival.posture(@her_plan(), @today.mood)
+  exchange = Exchange { draft, yours, hers: Sight(reply, @today.cover) }
   @talks.draft = exchange.her_assent()
   if exchange.agreement() is some(terms) {
     @treaties[@matter()] = Treaty(terms)

@@ -158,3 +158,13 @@ test "any game that was played can be saved and read back" (seed: Seed, moves: L
   expect json.decode_saved<Game>(json.encode(game)) == game
   expect game.has_plausible_counts()
 }
+
+test "she doesn't push after she has blinked, unless her draft has been dropped" {
+  var game = summit()
+  game.today = Scene { errand: :moth, mood: :prickly, cover: :nothing }
+  expect game.show(pose_of([:blink])).hers.pose.tail == :up
+  var dropped = copy game
+  expect game.act(:hold) == :vigil
+  expect dropped.show(Pose {}).hers.pose.tail == :lashing
+  expect dropped.act(:hold) == :she_shoved
+}
