@@ -37,7 +37,8 @@ pub fn help() -> List<Text> {
       tail up  proposes that you take turns on today's matter. With ears flat
                you go first, and with ears aside she does.
       blink    assents. It's signed when you both blink at the same terms.
-    A blink or a raised tail lasts for one showing.
+    A blink or a raised tail lasts for one showing. Your ears still promise, so
+    if she refuses a demand to go first, either they or your tail will have lied.
 
     ASK: look, status (her trust, and your treaties), help, quit
     """.lines()

@@ -36,7 +36,7 @@ table view(cover: Cover) -> Str {
 pub fn talks_so_far(game: Game) -> List<Text> {
   seen = game.talks.seen.map(gesture => gesture.label()).join(", ")
   paragraph("Today she has already seen: {seen}.")
-    + paragraph(if game.talks.draft is some(terms) { treaty_narration.on_table(terms) } else { "" })
+    + if game.talks.draft is some(terms) { treaty_narration.on_table(terms) } else { [] }
 }
 
 pub fn your_pose(game: Game, pose: Pose) -> List<Text> {
@@ -55,7 +55,7 @@ pub fn her_reply(game: Game, exchange: Exchange) -> List<Text> {
     + ["The Duchess: {parts.join(", ")}"]
     + caption(her_subtitle(reply, game.matter(), today.mood))
     + paragraph(if exchange.her_assent() is none { forecast(game, exchange.yours) } else { "" })
-    + paragraph(treaty_narration.progress(game, exchange))
+    + treaty_narration.progress(game, exchange)
 }
 
 fn forecast(game: Game, sight: Sight) -> Text {

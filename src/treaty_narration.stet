@@ -21,25 +21,25 @@ pub fn reminder(game: Game) -> Text {
   }
 }
 
-// What an exchange did for the treaty, given the game before it. It's empty if none came up.
-pub fn progress(game: Game, exchange: Exchange) -> Text {
+// What an exchange did for the treaty, given the game before it.
+pub fn progress(game: Game, exchange: Exchange) -> List<Text> {
   if exchange.agreement() is some(terms) {
-    return "SIGNED: {game.matter().treaty}. {summary(terms)}"
+    return ["SIGNED: {game.matter().treaty}. {summary(terms)}"]
   }
 
-  var sentences = List<Text>()
+  var lines = List<Text>()
   if proposal(exchange.yours, :you) is some(terms)
       and game.position().objection(terms) is some(why) {
-    sentences.push("She declines: {reason(why, game)}")
+    lines += paragraph("She declines: {reason(why, game)}")
   }
 
-  if exchange.her_assent() is some(terms) { sentences.push(on_table(terms)) }
+  if exchange.her_assent() is some(terms) { lines += on_table(terms) }
 
-  sentences.join(" ")
+  lines
 }
 
-pub fn on_table(terms: Terms) -> Text {
-  "On the table: {summary(terms)} To sign, blink and show. Any other pose drops it."
+pub fn on_table(terms: Terms) -> List<Text> {
+  ["On the table: {summary(terms)} To sign, `blink` and `show`."]
 }
 
 fn reason(objection: Objection, game: Game) -> Text {
