@@ -11,3 +11,19 @@
 4. A treaty exists only after we have both signaled assent to the same terms.
 5. She never breaks a treaty. It stands until I break it, or we both agree to a new one.
 6. However badly I have behaved, I can still make peace.
+7. Her tail never lies.
+
+## Other rules
+- A subtitle's situation is the day's matter, what's hidden, and the draft on the table. Hers depends on her mood too.
+- Cover hides the same part of both cats, and never comes on two days in a row. A hidden gesture is subtitled as an aside.
+- A pose counts only once it's shown. She answers the latest one, but judges every gesture that she saw that day, once each.
+- A signing ends the day. Nobody goes first, no signal is judged, and it costs 3 goodwill.
+- A gesture starts as trusted 4 times in 6. A kept promise adds one to both numbers, and a bluff adds two to the second.
+- A gesture that keeps being followed by some other conduct comes to predict that conduct.
+- She signs only if she trusts the blink more than at the start. The goodwill that she needs depends on the terms, the matter and her mood, and the respect on the terms alone. She says what's lacking.
+- A blink or a raised tail lasts for one showing, and a draft lapses unless the next pose assents to it.
+- If you blink, or propose terms that she refuses, she offers turns or her own precedence when she would sign them. She never reopens a treaty herself.
+- Under a treaty of turns, hers comes first. On her turn the blink that sealed the treaty is judged again, and to hold or push voids the treaty.
+- She is prickly on the day after a scuffle or a broken treaty.
+- The matters come up in rotation, but on even days a settled one makes room for an unsettled one.
+- A saved game keeps its own seed, whatever `--seed` says. A file that isn't a saved game, or that something else changes during play, is left alone, and the program exits with 1.
