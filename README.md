@@ -30,7 +30,7 @@ day, `ears aside` and then `tail lashing` gives:
 - A treaty is made or replaced only when each cat has seen the other blink, and it has the terms
   that you both assented to.
 - A treaty ends only if you take her turn or you both replace it. On your turn she lets you through.
-- Her tail, when you can see it, never lies about what she will do if you act next.
+- Her tail, when you can see it, never lies about what she means to do if you act next.
 
 The compiler checks that a subtitle is made from the pose and the situation alone, with no clock,
 chance or other input.

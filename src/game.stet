@@ -119,9 +119,13 @@ pub fn Game.show(edit self, pose: Pose) -> Exchange {
     }
   }
 
-  // Whatever her reasons, no treaty comes about unless each cat has seen the other blink.
+  // Whatever her reasons, no treaty comes about unless each cat has seen the other blink, and hers
+  // wasn't at a counteroffer.
   claim if @treaties != before.treaties {
-    hidden != :eyes and pose.eyes == :blink and result.hers.pose.eyes == :blink
+    hidden != :eyes
+      and pose.eyes == :blink
+      and result.hers.pose.eyes == :blink
+      and result.hers.pose.tail != :up
   }
 
   // A draft is only left on the table by her blink, and it has the terms that she signaled.
@@ -174,6 +178,9 @@ pub fn Game.act(edit self, conduct: Conduct) -> Outcome {
   claim if before.entitled() == :you {
     result.first == if conduct == :yield { none } else { :you }
   }
+
+  // Where no treaty decides it, she does what she planned.
+  claim if before.entitled() is none { result == outcome_of(conduct, before.her_plan()) }
 
   // Nothing is held against the player tomorrow.
   claim @talks.seen.is_empty() and @talks.draft is none
