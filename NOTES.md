@@ -19,7 +19,7 @@
 - A pose counts only once it's shown. She answers the latest one, but judges every gesture that she saw that day, once each.
 - A signing ends the day. Nobody goes first, no signal is judged, and it costs 3 goodwill.
 - A gesture starts as trusted 4 times in 6. A kept promise adds one to both numbers, and a bluff adds two to the second.
-- A gesture that keeps being followed by some other conduct comes to predict that conduct.
+- A gesture that keeps being followed by some other conduct comes to predict that conduct. A false blink or raised tail always warns her of a push, even if it was a hold that broke the treaty.
 - She signs only if she trusts the blink more than at the start. The goodwill that she needs depends on the terms, the matter and her mood, and the respect on the terms alone. She says what's lacking.
 - A blink or a raised tail lasts for one showing, and a draft lapses unless the next pose assents to it.
 - If you blink, or propose terms that she refuses, she offers turns or her own precedence when she would sign them. She never reopens a treaty herself.

@@ -91,6 +91,14 @@ pub fn Memory.expectation(self, sight: Sight, conduct: Conduct) -> i128 {
 
 fn Memory.evidence(self, gesture: Gesture, conduct: Conduct) -> Int {
   record = @record(gesture)
-  faith = if gesture.is_kept_by(conduct) { benefit_of_the_doubt + record.kept } else { 1 }
-  faith + bluff_weight * record.bluffs[Int(conduct)]
+  if gesture.is_kept_by(conduct) { return benefit_of_the_doubt + record.kept }
+
+  // A broken peace warns her of a push, even if the player broke it by holding on her turn.
+  bluffs = if gesture.promise is :peace {
+    record.bluff_count()
+  } else {
+    record.bluffs[Int(conduct)]
+  }
+
+  1 + bluff_weight * bluffs
 }
