@@ -69,6 +69,17 @@ pub fn Game.position(self) -> Position {
 
 // What she will do if the player acts now.
 pub fn Game.her_plan(self) -> Conduct {
+  // Where no treaty decides it, it's her best answer to the latest pose, by all that she remembers.
+  // But she holds rather than push after she has blinked.
+  claim if @entitled() is none {
+    if @talks.draft is not none
+        and rival.is_best(:push, @today.mood, @today.errand, @memory, @talks.latest) {
+      result == :hold
+    } else {
+      rival.is_best(result, @today.mood, @today.errand, @memory, @talks.latest)
+    }
+  }
+
   match @entitled() {
     some(:you) => :yield
     some(:her) => :hold
@@ -105,6 +116,9 @@ pub fn Game.show(edit self, pose: Pose) -> Exchange {
           or (pose.at(gesture.part) == gesture and hidden != gesture.part))
     }
   }
+
+  // She answers the latest pose.
+  claim if @day == before.day { @talks.latest == Sight(pose, before.today.cover) }
 
   // A treaty is made exactly when the player assents to terms that she accepts. It has those terms,
   // and no other treaty is touched.

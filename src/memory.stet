@@ -30,11 +30,19 @@ pub fn Trust.percent(self) -> Int { 100 * @chances / @out_of }
 pub fn Record.bluff_count(self) -> Int { @bluffs[0] + @bluffs[1] + @bluffs[2] }
 
 pub fn Record.trust(self) -> Trust {
+  // It starts at 4 in 6. A kept promise adds one to both numbers, and a bluff two to the second.
+  claim result.chances == 4 + @kept
+  claim result.out_of == 6 + @kept + 2 * (@bluffs[0] + @bluffs[1] + @bluffs[2])
+
   chances = benefit_of_the_doubt + @kept
   Trust { chances, out_of: chances + initial_doubt + bluff_weight * @bluff_count() }
 }
 
 pub type Memory { records: Map<Gesture, Record> = Map() }
+  // Doing just what was promised is never on record as a bluff.
+  claim every gesture, record in @records {
+    if gesture.promise is :conduct(promised) { record.bluffs[Int(promised)] == 0 }
+  }
 
 pub Memory is Json
 
@@ -54,6 +62,14 @@ pub spec fn is_false(gesture: Gesture, conduct: Conduct, is_breach: Bool) -> Boo
   }
 }
 
+// Whether this is the earlier record with one more entry.
+pub spec fn Record.follows(self, earlier: Record, conduct: Conduct, is_bluff: Bool) -> Bool {
+  @kept == earlier.kept + (if is_bluff { 0 } else { 1 }) and every other: Conduct {
+    @bluffs[Int(other)]
+      == earlier.bluffs[Int(other)] + if is_bluff and other == conduct { 1 } else { 0 }
+  }
+}
+
 // Compares each of a day's signals with what the player then did. To break a treaty is to break the
 // peace, even without a push.
 pub fn Memory.judge(edit self, signals: Set<Gesture>, conduct: Conduct, is_breach: Bool) {
@@ -67,6 +83,12 @@ pub fn Memory.judge(edit self, signals: Set<Gesture>, conduct: Conduct, is_breac
     }
   }
 
+  // Each signal is counted once, and a bluff is filed under what the player did instead.
+  claim every gesture in signals {
+    @record(gesture)
+      .follows((old self).record(gesture), conduct, is_false(gesture, conduct, is_breach))
+  }
+
   for gesture in signals {
     is_kept = gesture.is_kept_by(conduct) and not (is_breach and gesture.promise is :peace)
     if is_kept { @note_kept(gesture) } else { @note_bluff(gesture, conduct) }
@@ -78,18 +100,43 @@ pub fn Memory.note_kept(edit self, gesture: Gesture) {
 }
 
 pub fn Memory.note_bluff(edit self, gesture: Gesture, conduct: Conduct) {
+  require gesture.promise != :conduct(conduct)
+
   @records.get_or_insert(gesture, Record {}).bluffs[Int(conduct)] += 1
+}
+
+// What one part tells her of this conduct. A part that's relaxed or hidden favors none.
+pub spec fn Memory.weight(self, part: Gesture?, conduct: Conduct) -> Int {
+  claim result >= 1
+
+  gesture = part else return 1
+  record = @record(gesture)
+  if not is_false(gesture, conduct, false) { return 4 + record.kept }
+  if gesture is :up | :blink {
+    return 1 + 2 * (record.bluffs[0] + record.bluffs[1] + record.bluffs[2])
+  }
+
+  1 + 2 * record.bluffs[Int(conduct)]
+}
+
+pub spec fn Memory.odds(self, sight: Sight, conduct: Conduct) -> Int {
+  pose = sight.pose
+  @weight(pose.ears, conduct) * @weight(pose.tail, conduct) * @weight(pose.eyes, conduct)
 }
 
 // How strongly she expects this conduct, in proportion to the other two. Gestures that agree
 // multiply, and one that's always followed by the wrong conduct comes to predict that one.
 pub fn Memory.expectation(self, sight: Sight, conduct: Conduct) -> i128 {
+  claim result == @odds(sight, conduct)
+
   var weight: i128 = 1
   for gesture in sight.pose.gestures() { weight *= @evidence(gesture, conduct) }
   weight
 }
 
 fn Memory.evidence(self, gesture: Gesture, conduct: Conduct) -> Int {
+  claim result == @weight(gesture, conduct)
+
   record = @record(gesture)
   if gesture.is_kept_by(conduct) { return benefit_of_the_doubt + record.kept }
 

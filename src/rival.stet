@@ -29,8 +29,31 @@ fn payoff(hers: Conduct, yours: Conduct, mood: Mood, errand: Errand) -> Int {
   }
 }
 
+// What a course is worth to her, over all that she thinks the player might do.
+pub spec fn worth(hers: Conduct, mood: Mood, errand: Errand, memory: Memory, sight: Sight) -> Int {
+  memory.odds(sight, :yield) * payoff(hers, :yield, mood, errand)
+    + memory.odds(sight, :hold) * payoff(hers, :hold, mood, errand)
+    + memory.odds(sight, :push) * payoff(hers, :push, mood, errand)
+}
+
+// Whether no course is worth more to her than this one, and no gentler one as much.
+pub spec fn is_best(
+  hers: Conduct,
+  mood: Mood,
+  errand: Errand,
+  memory: Memory,
+  sight: Sight,
+) -> Bool {
+  every other: Conduct {
+    lead = worth(hers, mood, errand, memory, sight) - worth(other, mood, errand, memory, sight)
+    if Int(other) < Int(hers) { lead > 0 } else { lead >= 0 }
+  }
+}
+
 // Her best answer to what she expects of the player. In a tie she takes the gentler course.
 pub fn plan(mood: Mood, errand: Errand, memory: Memory, sight: Sight) -> Conduct {
+  claim is_best(result, mood, errand, memory, sight)
+
   var best = Conduct.yield
   for hers in Conduct.all {
     if prospect(hers, mood, errand, memory, sight) > prospect(best, mood, errand, memory, sight) {
@@ -42,6 +65,8 @@ pub fn plan(mood: Mood, errand: Errand, memory: Memory, sight: Sight) -> Conduct
 }
 
 fn prospect(hers: Conduct, mood: Mood, errand: Errand, memory: Memory, sight: Sight) -> i128 {
+  claim result == worth(hers, mood, errand, memory, sight)
+
   Conduct.all.sum(yours => memory.expectation(sight, yours) * payoff(hers, yours, mood, errand))
 }
 

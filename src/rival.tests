@@ -29,6 +29,15 @@ test "a threat stops working once it has been a bluff, but a fresh one still wor
   expect plan(:brisk, :chill, memory, Sight(pose_of([:staring]), :nothing)) == :yield
 }
 
+test "a player who promises to yield and then pushes is soon taken for a pusher" {
+  promise = each(Gesture.aside, :low, :away, :up, :blink)
+  var memory = Memory()
+  sight = Sight(pose_of([promise]), :nothing)
+  expect plan(:brisk, :patrol, memory, sight) != :yield
+  for _ in 0..5 { memory.note_bluff(promise, :push) }
+  expect plan(:brisk, :patrol, memory, sight) == :yield
+}
+
 test "her tail always tells her plan" {
   conduct = each(Conduct.all)
   expect posture(conduct, each(Mood.all)).tail?.promise == :conduct(conduct)

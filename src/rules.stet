@@ -1,6 +1,8 @@
-// Proofs of the rules that compare two games. Nothing calls these.
+// Proofs of the rules that compare two calls. Nothing calls these.
 import ./game { Game }
-import ./pose { Part, Pose }
+import ./memory { Memory, is_false }
+import ./pose { Conduct, Gesture, Part, Pose }
+import ./sight { Sight }
 
 // Two poses that differ only where she can't see get the same reply, and leave the same game.
 pub fn hidden_part_is_ignored(game: Game, one: Pose, other: Pose) -> ProofOnly<Bool> {
@@ -14,4 +16,69 @@ pub fn hidden_part_is_ignored(game: Game, one: Pose, other: Pose) -> ProofOnly<B
   first_exchange = first.show(one)
   second_exchange = second.show(other)
   proof_only(first_exchange == second_exchange and identical(first, second))
+}
+
+// The figure in her ledger is just how much she expects the conduct that a lone gesture promises.
+pub proof fn ledger_is_what_she_expects(
+  memory: Memory,
+  sight: Sight,
+  gesture: Gesture,
+  promised: Conduct,
+) {
+  require gesture.promise == :conduct(promised)
+  require every part: Part {
+    sight.pose.at(part) == if part == gesture.part { gesture } else { none }
+  }
+
+  claim memory.expectation(sight, promised) == memory.trust(gesture).chances
+  claim memory.expectation(sight, :yield)
+      + memory.expectation(sight, :hold)
+      + memory.expectation(sight, :push)
+    == memory.trust(gesture).out_of
+}
+
+// A lie never pays. Whatever else is in the pose, a bluff makes her expect more of some conduct
+// that breaks the gesture's promise, and no more of any that keeps it.
+pub fn bluff_makes_her_doubt(
+  memory: Memory,
+  sight: Sight,
+  gesture: Gesture,
+  conduct: Conduct,
+  is_breach: Bool,
+  expected: Conduct,
+) -> ProofOnly<Bool> {
+  proved require sight.pose.at(gesture.part) == gesture and is_false(gesture, conduct, is_breach)
+  claim result
+
+  var later = copy memory
+  later.judge(Set.of([gesture]), conduct, is_breach)
+  was = memory.expectation(sight, expected)
+  now = later.expectation(sight, expected)
+  spec feared: Conduct = if gesture is :up | :blink { :push } else { conduct }
+  spec pose = sight.pose
+  prove every part: Part {
+    if part == gesture.part and expected == feared {
+      later.weight(pose.at(part), expected) > memory.weight(pose.at(part), expected)
+    } else {
+      later.weight(pose.at(part), expected) == memory.weight(pose.at(part), expected)
+    }
+  }
+
+  proof product_grows(
+    memory.weight(pose.ears, expected),
+    memory.weight(pose.tail, expected),
+    memory.weight(pose.eyes, expected),
+    later.weight(pose.ears, expected),
+    later.weight(pose.tail, expected),
+    later.weight(pose.eyes, expected),
+  )
+  proof_only(
+    is_false(gesture, feared, false) and if expected == feared { now > was } else { now == was }
+  )
+}
+
+proof fn product_grows(a: Int, b: Int, c: Int, new_a: Int, new_b: Int, new_c: Int) {
+  require 1 <= a <= new_a and 1 <= b <= new_b and 1 <= c <= new_c
+
+  claim if a < new_a or b < new_b or c < new_c { a * b * c < new_a * new_b * new_c }
 }
