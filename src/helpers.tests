@@ -1,4 +1,9 @@
+import json
+import ./game { Game }
+import ./hallway { Matter }
 import ./pose { Gesture, Pose }
+import ./scene { Scene }
+import ./treaty { Treaty }
 
 pub fn pose_of(gestures: [Gesture]) -> Pose {
   var pose = Pose {}
@@ -19,3 +24,20 @@ pub fn all_poses() -> List<Pose> {
 }
 
 expect all_poses().size == 4 * 5 * 5
+
+// A meeting at which she is ready for any terms. It's read as a saved game, since no other module
+// can put a Game together.
+pub fn summit_at(today: Scene, treaties: [(Matter, Treaty)] = []) -> Game {
+  signed = treaties.map(((matter, treaty)) => "[\"{matter.name}\",{json.encode(treaty)}]")
+  saved = """
+    \{"seed":1,"day":2,
+    "today":\{"errand":"{today.errand.name}","mood":"{today.mood.name}","cover":"{today.cover.name}"},
+    "memory":\{"records":[["blink",\{"kept":1}]]},
+    "relations":\{"goodwill":10,"respect":10},
+    "treaties":[{signed.join(",")}]}
+    """
+  json.decode_saved<Game>(saved) catch e { panic("{e}") }
+}
+
+// The printed lines as one, so that a test needn't know where they were broken.
+pub fn unwrapped(lines: [Text]) -> Text { lines.map(line => Text(line.trim())).join(" ") }

@@ -39,7 +39,14 @@ pub fn talks_so_far(game: Game) -> List<Text> {
     + if game.talks.draft is some(terms) { treaty_narration.on_table(terms) } else { [] }
 }
 
-pub fn your_pose(game: Game, pose: Pose) -> List<Text> {
+pub fn your_pose(game: Game, pose: Pose) -> List<Text> uses nothing {
+  // The subtitle is given today's situation, and nothing else from the game.
+  claim result[1..] == caption(subtitle(pose, Situation {
+    matter: game.today.errand.matter,
+    cover: game.today.cover,
+    draft: game.talks.draft,
+  }))
+
   situation = Situation { matter: game.matter(), cover: game.today.cover, draft: game.talks.draft }
   ["You: {pose.label()}"] + caption(subtitle(pose, situation))
 }

@@ -28,6 +28,14 @@ pub fn Session.respond(edit self, line: Str) -> List<Text> {
 }
 
 fn Session.obey(edit self, command: Command) -> List<Text> {
+  // A change of pose is answered with the new pose's subtitle.
+  claim if command is :set(_) | :relax(_) | :relax_all {
+    result == narration.your_pose(@game, @pose)
+  }
+
+  // A pose counts only once it's shown.
+  claim if command is not :show | :act(_) { identical(@game, old @game) }
+
   match command {
     :set(gesture) => @pose.set(gesture)
     :relax(part) => @pose.relax(part)

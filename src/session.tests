@@ -1,4 +1,7 @@
+import ./helpers { all_poses, summit_at, unwrapped }
 import ./pose { Gesture }
+import ./scene { Scene }
+import ./sight { Cover }
 
 // What the last of these lines prints.
 fn Session.play(edit self, lines: [Str]) -> Text {
@@ -57,4 +60,62 @@ test "asking changes nothing" {
   before = sitting
   expect not sitting.play([each("look", "status", "help", "tail", "ears up", "meow")]).is_empty()
   expect sitting == before
+}
+
+// What the last of these lines prints, as one line.
+fn Session.read(edit self, lines: [Str]) -> Text {
+  unwrapped(@play(lines).lines().map(line => Text(line)))
+}
+
+fn at_summit(cover: Cover = :nothing) -> Session {
+  Session(summit_at(Scene { errand: :chill, mood: :drowsy, cover }))
+}
+
+test "the subtitle on the screen knows the matter and the cover" {
+  var sitting = at_summit(:basket)
+  expected =
+    `You: ears aside, tail lashing, eyes relaxed "After you. I have lately come to find the `
+      + `cold bracing. (Off the record, behind the laundry basket: I am measuring the distance.)"`
+  expect sitting.read(["ears aside", "tail lashing"]) == expected
+  expect sitting.read(["look"]).ends_with(expected)
+}
+
+test "a blink is subtitled as assent while a draft is on the table, and as goodwill once it lapses" {
+  var sitting = at_summit()
+  expect sitting.read(["tail up", "show", "blink"])
+    .ends_with(`"I hereby assent that we shall take turns."`)
+  expect sitting.read(["relax", "show", "blink"]).ends_with(`"I mean you no harm."`)
+}
+
+test "the player never signs anything but what the subtitle assented to" {
+  var opened = at_summit(each(Cover.all))
+  _ = opened.play([each("aside", "forward", "flat"), each("up", "blink", "low"), "show", "relax"])
+  for pose in all_poses() {
+    var sitting = copy opened
+    said = sitting.read(pose.gestures().map(gesture => gesture.name))
+    _ = sitting.play(["show"])
+    terms = sitting.game.terms_on(:radiator)
+    expect said.contains("I hereby assent that you shall go first.") == (terms == :she_first)
+    expect said.contains("I hereby assent that we shall take turns.") == (terms == :turns)
+    expect said.contains("I hereby assent that I shall go first.") == (terms == :you_first)
+  }
+}
+
+test "her subtitle on the screen knows the matter, her mood and the cover" {
+  var in_view = at_summit(), covered = at_summit(:basket)
+  expect in_view.read(["flat", "show"]).contains(
+    `The Duchess: ears aside, tail low, eyes relaxed "Go by, if you must, but do it quietly. `
+      + `The radiator has been overrated since the autumn."`
+  )
+  expect covered.read(["flat", "show"]).contains(
+    `The Duchess: ears aside, tail hidden, eyes relaxed "Go by, if you must, but do it quietly."`
+  )
+}
+
+test "her assent at a signing is to that day's treaty, and not the next day's" {
+  var sitting = at_summit()
+  expect sitting.read(["up", "blink", "show"]).contains(
+    `"We assent to the Radiator Accord. That was a blink, and not the beginning of a nap." `
+      + "SIGNED: the Radiator Accord. You take turns."
+  )
 }

@@ -5,8 +5,9 @@ import ./pose { Conduct, Part, Pose }
 import ./sight { Cover, Sight }
 import ./treaty { Terms, assent, proposal }
 
-// All that a subtitle depends on, besides the pose.
-pub data Situation { matter: Matter, cover: Cover = :nothing, draft: Terms? = none }
+// All that a subtitle depends on, besides the pose. No field has a default, so that none can be
+// left out by mistake.
+pub data Situation { matter: Matter, cover: Cover, draft: Terms? }
 
 // A hidden part becomes an aside, so that the rest is exactly what the other cat is told.
 pub fn subtitle(pose: Pose, situation: Situation) -> Text uses nothing {

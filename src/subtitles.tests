@@ -1,9 +1,11 @@
 import ./helpers { all_poses, pose_of }
 import ./pose { Gesture }
 
-fn in_hallway(gestures: [Gesture]) -> Text {
-  subtitle(pose_of(gestures), Situation { matter: :hallway })
+fn about(matter: Matter, cover: Cover = :nothing, draft: Terms? = none) -> Situation {
+  Situation { matter, cover, draft }
 }
+
+fn in_hallway(gestures: [Gesture]) -> Text { subtitle(pose_of(gestures), about(:hallway)) }
 
 expect in_hallway([]) == phrasebook.no_comment
 
@@ -35,12 +37,12 @@ test "a position is qualified exactly when its signals are mixed" {
     pose.gestures().any(gesture => gesture.promise == :conduct(conduct))
   })
 
-  text = subtitle(pose, Situation { matter: each(Matter.all) })
+  text = subtitle(pose, about(each(Matter.all)))
   expect Part.all.any(part => text.contains(phrasebook.hedge(part))) == (promised > 1)
 }
 
 test "a hidden part is an aside, and doesn't qualify the position" {
-  situation = Situation { matter: :hallway, cover: :basket }
+  situation = about(:hallway, :basket)
   expect subtitle(pose_of([:aside, :lashing]), situation)
     == in_hallway([:aside])
       + " (Off the record, behind the laundry basket: I am measuring the distance.)"
@@ -48,12 +50,12 @@ test "a hidden part is an aside, and doesn't qualify the position" {
 }
 
 test "a blink at a draft is subtitled as assent to its terms" {
-  expect subtitle(pose_of([:blink]), Situation { matter: :bowl, draft: :she_first })
+  expect subtitle(pose_of([:blink]), about(:bowl, draft: :she_first))
     == "I hereby assent that you shall go first."
 }
 
 test "a proposal is subtitled with the terms that she can see" {
   expect in_hallway([:flat, :up]).contains("that my precedence be recognized")
-  expect subtitle(pose_of([:flat, :up]), Situation { matter: :hallway, cover: :coat })
+  expect subtitle(pose_of([:flat, :up]), about(:hallway, :coat))
     .starts_with("I propose, as the Hallway Convention, that we take turns")
 }
