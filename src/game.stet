@@ -3,7 +3,7 @@ import json { Json }
 import ./diplomacy { Position }
 import ./hallway { Matter }
 import ./memory { Memory, is_false }
-import ./outcome { Cat, Outcome, Relations, outcome_of }
+import ./outcome { Cat, Outcome, Relations, max_level, outcome_of }
 import ./pose { Conduct, Gesture, Part, Pose }
 import ./rival
 import ./scene { Day, Past, Scene, Seed }
@@ -133,6 +133,19 @@ pub fn Game.show(edit self, pose: Pose) -> Exchange {
     }
   }
 
+  // A signing ends the day, and costs 3 goodwill. Under a treaty of turns, hers comes first.
+  claim @score == before.score and @relations.respect == before.relations.respect
+  claim if is_agreed {
+    @day == before.day + 1
+      and @relations.goodwill == max(before.relations.goodwill - 3, 0)
+      and @treaties.get(before.matter())?.entitled
+        == (if asked == :you_first { :you } else { :her })
+      and @talks.seen.is_empty()
+      and @talks.draft is none
+  } else {
+    @day == before.day and @today == before.today and @relations == before.relations
+  }
+
   // Whatever her reasons, no treaty comes about unless each cat has seen the other blink, and hers
   // wasn't at a counteroffer.
   claim if @treaties != before.treaties {
@@ -182,11 +195,60 @@ pub fn Game.act(edit self, conduct: Conduct) -> Outcome {
         or (gesture == :blink and is_breach))
   }
 
+  // She judges what she saw today, once each, and on her turn the blink that sealed the treaty.
+  claim every gesture: Gesture {
+    was = before.memory.record(gesture)
+    if before.talks.seen.has(gesture) or (gesture == :blink and before.entitled() == :her) {
+      @memory.record(gesture).follows(was, conduct, is_false(gesture, conduct, is_breach))
+    } else {
+      @memory.record(gesture) == was
+    }
+  }
+
   // Acting makes no treaty, and ends one only if the player takes her turn.
   claim every matter: Matter {
     @terms_on(matter)
       == if is_breach and matter == before.matter() { none } else { before.terms_on(matter) }
   }
+
+  // A treaty of turns passes to the other cat each time that its matter comes up, and only then.
+  claim every matter: Matter {
+    if @treaties.get(matter) is some(now) and before.treaties.get(matter) is some(was) {
+      (now.entitled != was.entitled) == (was.terms == :turns and matter == before.matter())
+    }
+  }
+
+  // On her day, she goes first if the player yields, and anything else is a breach.
+  claim (result == :breach) == is_breach
+  claim if before.entitled() == :her and not is_breach { result.first == :her }
+
+  // A breach is never free. It costs goodwill if there's any left, and wins no respect.
+  claim if is_breach {
+    (@relations.goodwill < before.relations.goodwill or @relations.goodwill == 0)
+      and @relations.respect <= before.relations.respect
+  }
+
+  // She is prickly on the day after a scuffle or a breach.
+  claim if is_breach or (conduct == :push and before.her_plan() == :push) {
+    @today.mood == :prickly
+  }
+
+  // As the help says, yielding wins goodwill, pushing costs it, and getting by her wins respect.
+  claim if conduct == :yield {
+    @relations.goodwill > before.relations.goodwill or @relations.goodwill == max_level
+  }
+
+  claim if conduct == :push {
+    @relations.goodwill < before.relations.goodwill or @relations.goodwill == 0
+  }
+
+  claim if before.entitled() is none and result.first == :you {
+    @relations.respect > before.relations.respect or @relations.respect == max_level
+  }
+
+  claim @day == before.day + 1
+  claim @score.you == before.score.you + if result.first == :you { 1 } else { 0 }
+  claim @score.her == before.score.her + if result.first == :her { 1 } else { 0 }
 
   // On the player's day, she never goes first, and lets the player through.
   claim if before.entitled() == :you {

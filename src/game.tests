@@ -1,5 +1,6 @@
 import ./helpers { pose_of }
 import ./memory { Record }
+import ./rival { Mood }
 import ./sight { Cover }
 
 fn meeting(today: Scene) -> Game { Game { seed: 1, today } }
@@ -100,6 +101,25 @@ test "taking her turn voids the treaty, and proves the blink false" {
   expect game.act(each(:hold, :push)) == :breach
   expect game.treaties.is_empty()
   expect game.memory.record(:blink).bluff_count() == 1
+}
+
+test "a broken treaty costs goodwill, and she is prickly on the next day" (seed: Seed) {
+  var game = Game { ..under_treaty(each(:she_first, :turns)), seed }
+  _ = game.act(each(:hold, :push))
+  expect game.relations == Relations { goodwill: 5, respect: 10 }
+  expect game.today.mood == :prickly
+}
+
+test "after a peaceful day she may be in any mood, but cover never stays" {
+  var moods = Set<Mood>()
+  for seed in 0..40 {
+    var game = Game { ..summit(:coat), seed: Seed(seed) }
+    _ = game.act(:yield)
+    expect game.today.cover == :nothing
+    moods.add(game.today.mood)
+  }
+
+  expect moods.size == Mood.all.size
 }
 
 test "a treaty can be replaced by assent" {

@@ -52,3 +52,5 @@ test "the firmer cat goes first, and equals get nowhere" {
 
 expect Relations { goodwill: 1, respect: 9 }.shifted(-3, 2)
   == Relations { goodwill: 0, respect: 10 }
+
+expect Outcome.all.filter(outcome => outcome.leaves_grudge) == [:scuffle, :breach]

@@ -17,6 +17,9 @@ pub data Past { unsettled: List<Matter>, cover: Cover, has_grudge: Bool }
 
 // Cover can block a treaty, so it never comes on two days in a row.
 pub fn draw(seed: Seed, day: Day, past: Past) -> Scene {
+  claim if past.cover != :nothing { result.cover == :nothing }
+  claim if past.has_grudge { result.mood == :prickly }
+
   var rng = random.stream(seed, day)
   matter = agenda(day, past.unsettled)
   Scene {
