@@ -1,7 +1,9 @@
+import ./hallway { Matter }
 import ./helpers { all_poses, summit_at, unwrapped }
 import ./pose { Gesture }
 import ./scene { Scene }
 import ./sight { Cover }
+import ./treaty { Terms, Treaty }
 
 // What the last of these lines prints.
 fn Session.play(edit self, lines: [Str]) -> Text {
@@ -118,4 +120,52 @@ test "her assent at a signing is to that day's treaty, and not the next day's" {
     `"We assent to the Radiator Accord. That was a blink, and not the beginning of a nap." `
       + "SIGNED: the Radiator Accord. You take turns."
   )
+}
+
+// The conduct that the morning's reminder tells the player to follow.
+fn advice(morning: Str) -> Str? {
+  if morning.contains("today. Yield,") { return "yield" }
+  if morning.contains("today. Hold,") { "hold" } else { none }
+}
+
+test "a player who does as each morning says breaks no treaty, and goes first when it says so" {
+  treaties = Matter.all.map(matter => (matter, Treaty(each(Terms.all))))
+  var sitting =
+    Session(summit_at(Scene { errand: :chill, mood: :prickly, cover: :nothing }, treaties))
+  var printed = unwrapped(sitting.welcome())
+  for _ in 0..12 {
+    before = copy sitting.game
+    morning = printed.cut_text("=== Day {before.day}: the {before.matter().name} ===").1 else ""
+    expect morning.contains("Under {before.matter().treaty},")
+    expect advice(sitting.read(["look"])) == advice(morning)
+    is_yours = morning.contains("you go first today")
+    is_hers = morning.contains("she goes first today")
+    expect is_yours != is_hers
+    printed = sitting.read([advice(morning) else panic("no advice in: {morning}")])
+    expect treaties.all(((matter, treaty)) => sitting.game.terms_on(matter) == treaty.terms)
+    expect (sitting.game.score.you > before.score.you) == is_yours
+    expect (sitting.game.score.her > before.score.her) == is_hers
+  }
+}
+
+test "a treaty on another matter isn't brought up" {
+  today = Scene { errand: :chill, mood: :drowsy, cover: :nothing }
+  sitting = Session(summit_at(today, [(:bowl, Treaty(each(Terms.all)))]))
+  expect not unwrapped(sitting.welcome()).contains("Under")
+}
+
+test "the terms that are announced are the terms that are signed" {
+  (ears, terms, words) = each(
+    ("aside", Terms.she_first, "She goes first."),
+    ("forward", Terms.turns, "You take turns."),
+    ("flat", Terms.you_first, "You go first."),
+  )
+  var sitting = at_summit()
+  offer = "On the table: {words} To sign, `blink` and `show`."
+  expect sitting.read([ears, "up", "show"]).ends_with(offer)
+  expect unwrapped(Session(sitting.game).welcome()).ends_with(offer)
+  expect sitting.read(["blink", "show"]).contains("SIGNED: the Radiator Accord. {words}")
+  expect sitting.game.terms_on(:radiator) == terms
+  expect sitting.read(["status"])
+    .contains("hallway:  No treaty. radiator: {words} bowl:     No treaty.")
 }

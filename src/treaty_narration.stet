@@ -13,6 +13,15 @@ table summary(terms: Terms) -> Str {
 
 // What today's treaty asks of the player. It's empty if there's none.
 pub fn reminder(game: Game) -> Text {
+  claim result.is_empty() == (game.entitled() is none)
+  claim if game.entitled() == :her {
+    result.ends_with("she goes first today. Yield, or you break it.")
+  }
+
+  claim if game.entitled() == :you {
+    result.ends_with("you go first today. Hold, and she will give way.")
+  }
+
   treaty = game.matter().treaty
   match game.entitled() {
     some(:her) => "Under {treaty}, she goes first today. Yield, or you break it."
