@@ -4,7 +4,7 @@ import ./game { Game }
 import ./guide
 import ./narration
 import ./outcome { Outcome }
-import ./pose { Conduct, Pose }
+import ./pose { Conduct, Part, Pose }
 import ./sight { Sight }
 
 // The pose is only a rehearsal until it's shown, so it isn't part of the game.
@@ -27,14 +27,41 @@ pub fn Session.respond(edit self, line: Str) -> List<Text> {
   @obey(command)
 }
 
+// The game after one move, for the claims below.
+fn after_showing(take game: Game, pose: Pose) -> Game {
+  _ = game.show(pose)
+  game
+}
+
+fn after_acting(take game: Game, conduct: Conduct) -> Game {
+  _ = game.act(conduct)
+  game
+}
+
 fn Session.obey(edit self, command: Command) -> List<Text> {
   // A change of pose is answered with the new pose's subtitle.
   claim if command is :set(_) | :relax(_) | :relax_all {
     result == narration.your_pose(@game, @pose)
   }
 
-  // A pose counts only once it's shown.
-  claim if command is not :show | :act(_) { identical(@game, old @game) }
+  // Only a move changes the game, and it's the move that was asked for. So a pose counts only once
+  // it's shown.
+  claim match command {
+    :show => identical(@game, after_showing(old @game, old @pose))
+    :act(conduct) => identical(@game, after_acting(old @game, conduct))
+    else => identical(@game, old @game)
+  }
+
+  // Each day begins with a relaxed pose.
+  claim if @game.day != (old @game).day { @pose == Pose {} }
+
+  // A blink or a raised tail lasts for one showing, and any other gesture stays.
+  claim if command is :show and @game.day == (old @game).day {
+    every part: Part {
+      was = (old @pose).at(part)
+      @pose.at(part) == if was == :blink or was == :up { none } else { was }
+    }
+  }
 
   match command {
     :set(gesture) => @pose.set(gesture)

@@ -169,3 +169,30 @@ test "the terms that are announced are the terms that are signed" {
   expect sitting.read(["status"])
     .contains("hallway:  No treaty. radiator: {words} bowl:     No treaty.")
 }
+
+test "a blink and a raised tail last for one showing, seen or not, and other gestures stay" {
+  var fleeting = at_summit(each(:basket, :glare)), lasting = at_summit()
+  expect fleeting.read(["flat", "up", "blink", "show", "look"])
+    .contains("You: ears flat, tail relaxed, eyes relaxed")
+  expect lasting.read(["flat", "low", "away", "show", "look"])
+    .contains("You: ears flat, tail low, eyes away")
+}
+
+test "a refused demand doesn't get in the way of accepting her counteroffer" {
+  var sitting = Session(Game(1))
+  expect sitting.read(["blink", "show", "yield", "yield", "flat", "up", "show"])
+    .ends_with("On the table: She goes first. To sign, `blink` and `show`.")
+  expect sitting.read(["blink", "show"]).contains("SIGNED: the Peace of the Bowl. She goes first.")
+}
+
+test "nothing that follows a showing depends on a hidden part" {
+  hidden = each(Gesture.all)
+  cover = Cover.all.first_where(cover => cover.hides == hidden.part) else panic("each has a cover")
+  var plain = at_summit(cover)
+  _ = plain.play([each("aside", "flat"), each("up", "lashing"), each("blink", "away")])
+  var sly = copy plain
+  _ = sly.play([hidden.name])
+  for line in ["show", each("yield", "hold", "push"), "status"] {
+    expect sly.respond(line) == plain.respond(line)
+  }
+}
