@@ -22,7 +22,7 @@
 - A gesture that keeps being followed by some other conduct comes to predict that conduct. A false blink or raised tail always warns her of a push, even if it was a hold that broke the treaty.
 - She signs only if she trusts the blink more than at the start. The goodwill that she needs depends on the terms, the matter and her mood, and the respect on the terms alone. She says what's lacking.
 - A blink or a raised tail lasts for one showing, and a draft lapses unless the next pose assents to it.
-- If you blink, or propose terms that she refuses, she offers turns or her own precedence when she would sign them. She never reopens a treaty herself.
+- If you blink, or propose terms that she refuses, she offers turns or her own precedence when she would sign them, unless cover hides a part that the offer needs. She never reopens a treaty herself.
 - Under a treaty of turns, hers comes first. On her turn the blink that sealed the treaty is judged again, and to hold or push voids the treaty.
 - She is prickly on the day after a scuffle or a broken treaty.
 - The matters come up in rotation, but on even days a settled one makes room for an unsettled one.

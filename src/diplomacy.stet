@@ -1,7 +1,7 @@
 // Which terms the other cat will accept, and which she offers.
 import ./hallway { Matter }
 import ./memory { Trust }
-import ./outcome { Relations }
+import ./outcome { Relations, max_level }
 import ./pose { Pose }
 import ./rival { Mood }
 import ./scene { Scene }
@@ -46,6 +46,16 @@ pub type Objection =
 pub data Position { today: Scene, relations: Relations, blink_trust: Trust, in_force: Terms? }
 
 pub fn Position.objection(self, terms: Terms) -> Objection? {
+  // What she says is lacking is lacking, and can be had.
+  claim match result {
+    some(:cannot_see_eyes) => @today.cover == :glare
+    some(:already_in_force) => @in_force == terms
+    some(:doubts_blink) => 6 * @blink_trust.chances <= 4 * @blink_trust.out_of
+    some(:needs_goodwill(level)) => @relations.goodwill < level <= max_level
+    some(:needs_respect(level)) => @relations.respect < level <= max_level
+    none => true
+  }
+
   if @today.cover.hides == :eyes { return :cannot_see_eyes }
   if @in_force == terms { return :already_in_force }
   if not blink_threshold.is_below(@blink_trust) { return :doubts_blink }

@@ -1,3 +1,4 @@
+import ./hallway { Errand }
 import ./helpers { pose_of }
 import ./pose { Gesture }
 import ./sight { Cover }
@@ -44,4 +45,39 @@ test "she makes no offer that can't be seen for what it is" {
   expect position(6, 3, :coat).answer_to([:blink]) is none
   expect position(6, 4, :coat).answer_to([:blink]) == her_offer(:turns)
   expect position(6, 4, :basket).answer_to([:blink]) is none
+}
+
+// The goodwill and the respect that she says these terms need.
+fn price(terms: Terms, errand: Errand, mood: Mood) -> (Int, Int) {
+  today = Scene { errand, mood, cover: :nothing }
+  some(:needs_goodwill(goodwill)) = Position { ..position(0, 10), today }.objection(terms)
+    else panic("goodwill is all that's lacking")
+  respect = if Position { ..position(10, 0), today }.objection(terms)
+      is some(:needs_respect(level)) {
+    level
+  } else {
+    0
+  }
+
+  (goodwill, respect)
+}
+
+test "she accepts at the levels that she names, and at none below" {
+  terms = each(Terms.all)
+  today = Scene { errand: each(:moth, :frost, :tuna), mood: each(Mood.all), cover: :nothing }
+  (goodwill_needed, respect_needed) = price(terms, today.errand, today.mood)
+  for goodwill in 0..=10 {
+    for respect in 0..=10 {
+      expect (Position { ..position(goodwill, respect), today }.objection(terms) is none)
+        == (goodwill >= goodwill_needed and respect >= respect_needed)
+    }
+  }
+}
+
+test "goodwill depends on the terms, the matter and her mood, and respect on the terms alone" {
+  expect Terms.all.map(terms => price(terms, :moth, :brisk)) == [(4, 0), (5, 4), (7, 8)]
+  expect [Errand.stroll, :nap, :tuna].map(errand => price(:turns, errand, :brisk))
+    == [(5, 4), (6, 4), (7, 4)]
+  expect [Mood.gracious, :drowsy, :prickly].map(mood => price(:turns, :moth, mood))
+    == [(4, 4), (5, 4), (6, 4)]
 }

@@ -160,7 +160,30 @@ pub fn Game.show(edit self, pose: Pose) -> Exchange {
     result.hers.pose.eyes == :blink and @talks.draft == result.her_assent()
   }
 
-  // Her tail never lies.
+  // She signs only if she trusts the blink more than the 4 in 6 that it starts at.
+  spec trust = before.memory.trust(:blink)
+  claim if result.agreement() is not none { 6 * trust.chances > 4 * trust.out_of }
+
+  // She only blinks at terms that she will sign, and only in answer to a blink or a proposal. So an
+  // old draft lapses.
+  spec is_opened =
+    (hidden != :eyes and pose.eyes == :blink) or (hidden != :tail and pose.tail == :up)
+  claim if @talks.draft is some(terms) { is_opened and @position().objection(terms) is none }
+
+  // She never reopens a treaty, or offers the player precedence.
+  claim if result.hers.pose.tail == :up {
+    before.terms_on(before.matter()) is none and result.her_assent() is some(:turns | :she_first)
+  }
+
+  // In plain view, she meets a blink or a proposal with a draft whenever she would sign her own.
+  claim if not is_agreed and is_opened and hidden is none and @terms_on(@matter()) is none {
+    if @position().objection(:turns) is none or @position().objection(:she_first) is none {
+      @talks.draft is not none
+    }
+  }
+
+  // Unless it's hidden or she is blinking, her tail always says something. It never lies.
+  claim hidden == :tail or result.hers.pose.eyes == :blink or result.hers.pose.tail is not none
   claim if @day == before.day and result.hers.pose.tail is some(tail) {
     not is_false(tail, @her_plan(), false)
   }
@@ -181,6 +204,17 @@ fn Game.answer(edit self, yours: Sight) -> Exchange {
   }
 
   exchange
+}
+
+// Whether a meeting can end this way if she does this. It's written out apart from `outcome_of`.
+spec fn can_follow(outcome: Outcome, hers: Conduct) -> Bool {
+  match outcome {
+    :courtesies | :she_gave_way | :you_swept_by | :she_kept_treaty => hers == :yield
+    :vigil | :you_shoved | :you_kept_treaty | :breach => hers == :hold
+    :she_shoved | :scuffle => hers == :push
+    :you_gave_way => hers != :yield
+    :signing => false
+  }
 }
 
 // Both cats act at once. She judges the day's signals by what the player did, and a new day begins.
@@ -257,6 +291,9 @@ pub fn Game.act(edit self, conduct: Conduct) -> Outcome {
 
   // Where no treaty decides it, she does what she planned.
   claim if before.entitled() is none { result == outcome_of(conduct, before.her_plan()) }
+
+  // Treaty or no treaty, the day ends as her plan, and so her tail, said that it would.
+  claim can_follow(result, before.her_plan())
 
   // Nothing is held against the player tomorrow.
   claim @talks.seen.is_empty() and @talks.draft is none
