@@ -54,9 +54,17 @@ pub fn Game.terms_on(self, matter: Matter) -> Terms? { @treaties.get(matter)?.te
 // Who goes first today by treaty.
 pub fn Game.entitled(self) -> Cat? { @treaties.get(@matter())?.entitled }
 
-fn Game.unsettled(self) -> List<Matter> { Matter.all.filter(matter => not @treaties.has(matter)) }
+fn Game.unsettled(self) -> List<Matter> {
+  claim every matter: Matter { result.has(matter) == not @treaties.has(matter) }
 
-pub fn Game.is_at_peace(self) -> Bool { @unsettled().is_empty() }
+  Matter.all.filter(matter => not @treaties.has(matter))
+}
+
+pub fn Game.is_at_peace(self) -> Bool {
+  claim result == (@treaties.has(:hallway) and @treaties.has(:radiator) and @treaties.has(:bowl))
+
+  @unsettled().is_empty()
+}
 
 pub fn Game.position(self) -> Position {
   Position {
@@ -89,6 +97,22 @@ pub fn Game.her_plan(self) -> Conduct {
       // She blinked at the draft, and her blink promises peace as the player's does.
       if plan is :push and @talks.draft is not none { :hold } else { plan }
     }
+  }
+}
+
+// Whether today's matter is the one that's due. They come up in rotation, but on even days a
+// settled one makes room for an unsettled one.
+pub spec fn Game.keeps_agenda(self) -> Bool {
+  due: Matter = match @day % 3 {
+    1 => :hallway
+    2 => :radiator
+    else => :bowl
+  }
+
+  if @day % 2 == 0 and @treaties.has(due) and any matter: Matter { not @treaties.has(matter) } {
+    not @treaties.has(@matter())
+  } else {
+    @matter() == due
   }
 }
 
@@ -142,6 +166,8 @@ pub fn Game.show(edit self, pose: Pose) -> Exchange {
         == (if asked == :you_first { :you } else { :her })
       and @talks.seen.is_empty()
       and @talks.draft is none
+      and @keeps_agenda()
+      and (before.today.cover == :nothing or @today.cover == :nothing)
   } else {
     @day == before.day and @today == before.today and @relations == before.relations
   }
@@ -280,7 +306,10 @@ pub fn Game.act(edit self, conduct: Conduct) -> Outcome {
     @relations.respect > before.relations.respect or @relations.respect == max_level
   }
 
-  claim @day == before.day + 1
+  // A new day begins, and cover never comes on two days in a row.
+  claim @day == before.day + 1 and @keeps_agenda()
+  claim before.today.cover == :nothing or @today.cover == :nothing
+
   claim @score.you == before.score.you + if result.first == :you { 1 } else { 0 }
   claim @score.her == before.score.her + if result.first == :her { 1 } else { 0 }
 
@@ -319,6 +348,8 @@ pub fn Game.act(edit self, conduct: Conduct) -> Outcome {
 }
 
 fn Game.end_day(edit self, outcome: Outcome) {
+  claim @keeps_agenda()
+
   @relations = @relations.shifted(outcome.goodwill, outcome.respect)
   if outcome.first == :you { @score.you += 1 }
   if outcome.first == :her { @score.her += 1 }

@@ -1,5 +1,6 @@
 import ./helpers { pose_of }
 import ./memory { Record }
+import ./peace { make_peace }
 import ./rival { Mood }
 import ./sight { Cover }
 
@@ -170,6 +171,14 @@ test "a patient player can make peace after a hundred days of lies" {
   var game = Game(u32(each(0..20)))
   for _ in 0..100 { game.play([:show([:aside, :up, :blink]), :act(:push)]) }
   expect game.makes_peace_within(700)
+}
+
+// The proof only covers runs that don't panic.
+test "the proof's doormat gets to the end, after any history" (seed: Seed, moves: List<Move>) {
+  var game = Game(seed)
+  game.play(moves)
+  make_peace(edit game)
+  expect game.is_at_peace()
 }
 
 test "any game that was played can be saved and read back" (seed: Seed, moves: List<Move>) {

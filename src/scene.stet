@@ -19,6 +19,7 @@ pub data Past { unsettled: List<Matter>, cover: Cover, has_grudge: Bool }
 pub fn draw(seed: Seed, day: Day, past: Past) -> Scene {
   claim if past.cover != :nothing { result.cover == :nothing }
   claim if past.has_grudge { result.mood == :prickly }
+  claim result.errand.matter == agenda(day, past.unsettled)
 
   var rng = random.stream(seed, day)
   matter = agenda(day, past.unsettled)

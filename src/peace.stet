@@ -1,0 +1,114 @@
+// A proof that peace can be made from any game at all, whatever moods and cover the seed brings. It
+// plays a doormat, who only blinks, yields and offers her precedence. Only a test calls this.
+import ./game { Game }
+import ./hallway { Matter }
+import ./pose { Pose }
+
+pub fn make_peace(edit game: Game) {
+  claim game.is_at_peace()
+  claim game.day - (old game).day <= 54 + 8 * (old game).memory.record(:blink).bluff_count()
+
+  give_way(edit game, 1)  // This clears the table, so that a blink won't sign anything.
+  win_trust(edit game)
+  add_treaty(edit game)
+  add_treaty(edit game)
+  add_treaty(edit game)
+}
+
+// How many more honest blinks she has to see before she will sign. It takes four to make up for a
+// false one.
+fn blinks_owed(game: Game) -> Int {
+  record = game.memory.record(:blink)
+  max(4 * record.bluff_count() + 1 - record.kept, 0)
+}
+
+fn win_trust(edit game: Game) {
+  proved require game.talks.draft is none
+  claim blinks_owed(game) == 0
+  claim game.day - (old game).day == 2 * blinks_owed(old game)
+
+  // The glare hides a blink, but not on two days in a row.
+  owed = blinks_owed(game)
+  for paid in 0..owed {
+    invariant game.talks.draft is none and game.day == (old game).day + 2 * paid
+    invariant blinks_owed(game) <= owed - paid
+
+    blink_and_yield(edit game)
+    blink_and_yield(edit game)
+  }
+}
+
+fn blink_and_yield(edit game: Game) {
+  spec before = old game
+  proved require game.talks.draft is none
+  claim game.talks.draft is none and game.day == before.day + 1
+  claim before.today.cover == :nothing or game.today.cover == :nothing
+  claim blinks_owed(game)
+    <= max(blinks_owed(before) - if before.today.cover == :nothing { 1 } else { 0 }, 0)
+
+  _ = game.show(Pose { eyes: :blink })
+  _ = game.act(:yield)
+}
+
+spec fn treaty_count(game: Game) -> Int {
+  (if game.treaties.has(:hallway) { 1 } else { 0 })
+    + (if game.treaties.has(:radiator) { 1 } else { 0 })
+    + (if game.treaties.has(:bowl) { 1 } else { 0 })
+}
+
+fn add_treaty(edit game: Game) {
+  spec before = old game
+  proved require blinks_owed(game) == 0
+  claim blinks_owed(game) == 0 and game.day <= before.day + 17
+  claim treaty_count(game) == min(treaty_count(before) + 1, 3)
+
+  if game.is_at_peace() { return }
+  open: Matter = if not game.treaties.has(:hallway) {
+    :hallway
+  } else if not game.treaties.has(:radiator) {
+    :radiator
+  } else {
+    :bowl
+  }
+
+  // Ten days fill her goodwill. Then comes an odd day with the open matter, and the even day after
+  // it has an open matter too. One of those two is free of cover.
+  give_way(edit game, 10 + (odd_day_of(open) - game.day - 10).floor_mod(6))
+  if game.today.cover != :nothing { give_way(edit game, 1) }
+  prove not game.treaties.has(game.matter())
+  prove game.position().objection(:she_first) is none
+  _ = game.show(Pose { ears: :aside, tail: :up, eyes: :blink })
+}
+
+// The odd day on which a matter is due, in every six.
+table odd_day_of(matter: Matter) -> Int {
+  :hallway  => 1
+  :bowl     => 3
+  :radiator => 5
+}
+
+fn give_way(edit game: Game, days: Int) {
+  spec before = old game
+  proved require days >= 1
+  claim game.day == before.day + days and game.keeps_agenda() and game.talks.draft is none
+  claim game.relations.goodwill >= min(before.relations.goodwill + days, 10)
+  claim blinks_owed(game) <= blinks_owed(before)
+  claim every matter: Matter { game.treaties.has(matter) == before.treaties.has(matter) }
+  claim if days == 1 {
+    before.today.cover == :nothing or game.today.cover == :nothing
+  }
+
+  for done in 0..days {
+    invariant game.day == before.day + done
+    invariant if done > 0 { game.keeps_agenda() and game.talks.draft is none }
+    invariant game.relations.goodwill >= min(before.relations.goodwill + done, 10)
+    invariant blinks_owed(game) <= blinks_owed(before)
+    invariant every matter: Matter { game.treaties.has(matter) == before.treaties.has(matter) }
+    invariant if done == 0 { game.today == before.today }
+    invariant if done == 1 {
+      before.today.cover == :nothing or game.today.cover == :nothing
+    }
+
+    _ = game.act(:yield)
+  }
+}
