@@ -42,6 +42,40 @@ test "a game that's saved after every move ends up the same as one played at a s
   })
 }
 
+test "a saved game keeps its own seed" with scenarios {
+  week = "yield\n".repeat(7)
+  with_game(() => {
+    for name in ["same", "other"] { _ = run_command("{name} --seed 1") }
+    played = run_command("same --seed 1", input: week)
+    expect run_command("other --seed 2", input: week) == played
+    expect run_command("--seed 2", input: week) != played
+  })
+}
+
+test "a game that was saved with a treaty broken by holding is still read" with scenarios {
+  with_game(() => {
+    write_file(
+      "cats",
+      `{"seed":1,"day":9,"memory":{"records":[["blink",{"kept":1,"bluffs":[0,1,0]}]]}}`,
+    )
+    resumed = run_command("cats", input: "blink\nshow\n").stdout
+    expect resumed.contains("What she thinks you'll do: yield 38%, hold 38%, push 23%.")
+  })
+}
+
+test "a file that changes during play is left alone, and the move isn't told" with scenarios {
+  with_game(() => {
+    sitting = start_command("cats --seed 1")
+    expect becomes_true(5s, () => sitting.stdout().contains("Day 1"))
+    welcome = sitting.stdout()
+    write_file("cats", "Dear diary")
+    sitting.type_text("push\n")
+    expect sitting.wait_for_exit(1m) == 1
+    expect sitting.stdout() == welcome
+    expect read_file("cats") == "Dear diary"
+  })
+}
+
 test "quitting doesn't make her forget a signal" with scenarios {
   with_game(() => {
     _ = run_command("cats", input: "flat\nshow\nquit\n")
@@ -59,6 +93,9 @@ test "a file that isn't a saved game is refused, and left alone" with scenarios 
     `{"seed":1,"day":9223372036854775807}`,
     `{"seed":1,"memory":{"records":[["flat",{"kept":72057594037927936}]]}}`,
     `{"seed":1,"talks":{"latest":{"pose":{"ears":"blink"}}}}`,
+    `{"seed":1,"score":{"you":1}}`,
+    `{"seed":1,"day":2,"memory":{"records":[["flat",{"bluffs":[0,0,1]}]]}}`,
+    `{"seed":1,"treaties":[["bowl",{"terms":"you_first","entitled":"her"}]]}`,
   )
 
   with_game(() => {
