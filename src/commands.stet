@@ -58,3 +58,4 @@ expect parse("ears lashing") == :list_gestures(:ears)
 expect parse("whiskers flat") is none
 expect parse("ears flat please") is none
 expect parse("After you") == :act(:yield)
+expect Conduct.all.all(conduct => parse(conduct.name) == :act(conduct))

@@ -80,3 +80,15 @@ fn ledger_row(game: Game, gesture: Gesture) -> Text {
 }
 
 expect Gesture.all.all(gesture => help().any(line => line.contains(gesture.name)))
+
+test "the help and the ledger say what each gesture really promises" {
+  gesture = each(Gesture.all)
+  promise = meaning(gesture.promise)
+  expect promise
+    == if gesture.promise is :conduct(conduct) { "I'll {conduct.name}" } else { "I won't push" }
+  column = help()[1].find_bytes(promise) else panic("every promise has a column")
+  expect help()[2..5].any(
+    row => row.size > column
+      and row[column..].trim_prefix("{gesture.part.name} ").starts_with(gesture.name)
+  )
+}

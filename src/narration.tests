@@ -1,0 +1,108 @@
+import ./hallway { Matter }
+import ./helpers { pose_of, summit_at, unwrapped }
+import ./scene { Scene }
+import ./treaty { Terms, Treaty }
+
+const clear_day = Scene { errand: :chill, mood: :brisk, cover: :nothing }
+
+// Shows the gestures, acts, and returns what's told of the evening.
+fn end_of_day(edit game: Game, gestures: [Gesture], conduct: Conduct) -> List<Text> {
+  _ = game.show(pose_of(gestures))
+  before = copy game
+  outcome = game.act(conduct)
+  evening(before, game, outcome)
+}
+
+fn reply_to(take game: Game, gestures: [Gesture]) -> Text {
+  before = copy game
+  exchange = game.show(pose_of(gestures))
+  unwrapped(her_reply(before, exchange))
+}
+
+test "the morning names the part that's really hidden" {
+  cover = each(Cover.all)
+  part = each(Part.all)
+  told = unwrapped(morning(summit_at(Scene { ..clear_day, cover })))
+  expect told.contains("neither can see the other's {part.name}") == (cover.hides == part)
+}
+
+test "the morning names her mood" {
+  mood = each(Mood.all)
+  expect unwrapped(morning(summit_at(Scene { ..clear_day, mood }))).contains("She is {mood.name},")
+}
+
+test "the tail on the screen is the one that tells her plan" {
+  gesture = each(Gesture.aside, :forward, :flat)
+  var game = summit_at(Scene { ..clear_day, mood: each(Mood.all) })
+  told = reply_to(game, [gesture])
+  _ = game.show(pose_of([gesture]))
+  expect told.contains("tail low") == (game.her_plan() == :yield)
+  expect told.contains("tail wrapped") == (game.her_plan() == :hold)
+  expect told.contains("tail lashing") == (game.her_plan() == :push)
+}
+
+test "her forecast follows the player's record" {
+  var game = Game(1)
+  expect reply_to(game, [:aside]).ends_with("yield 66%, hold 16%, push 16%.")
+  _ = end_of_day(edit game, [:aside], :push)
+  expect reply_to(game, [:aside]).ends_with("yield 50%, hold 12%, push 37%.")
+}
+
+test "the evening tells of a breach, and of what it cost" {
+  var game = summit_at(clear_day, [(:radiator, Treaty(:turns))])
+  expect end_of_day(edit game, [:forward], :hold) == [
+    "It was her turn. You go first over her astonishment, and the treaty is void.",
+    "  ears forward: proved true. Her trust in it: 66% -> 71%",
+    "  slow blink: A BLUFF. Her trust in it: 71% -> 55%",
+    "  Goodwill 5/10 (-5), respect 10/10",
+  ]
+}
+
+test "an ending never says that the wrong cat went first" {
+  outcome = each(Outcome.all)
+  told = ending(outcome, each(false, true)).lower_ascii()
+  if told.contains("you go first") { expect outcome.first == :you }
+  if told.contains("goes first") { expect outcome.first == :her }
+  if told.starts_with("you both") { expect outcome.first is none }
+}
+
+test "she names the reason that she declines" {
+  glare = summit_at(Scene { ..clear_day, cover: :glare })
+  expect reply_to(glare, [:up]).contains("She declines: nothing can be signed in this glare")
+  settled = summit_at(clear_day, [(:radiator, Treaty(:turns))])
+  expect reply_to(settled, [:up]).contains("She declines: those are the terms that you already")
+  expect not reply_to(settled, [:flat, :up]).contains("declines")
+
+  var game = Game(1)
+  _ = end_of_day(edit game, [:blink], :yield)
+  _ = end_of_day(edit game, [], :yield)
+  expect (game.matter(), game.today.mood) == (:bowl, :gracious)
+  expect reply_to(game, [:flat, :up]).contains("Today those terms need goodwill 8, and you have 7.")
+  expect reply_to(game, [:up]).contains("Those terms need respect 4, and you have 1.")
+}
+
+// What's told when the radiator is signed on these terms, if some other matters are settled on them
+// too.
+fn signing(terms: Terms, settled: [Matter]) -> Text {
+  var game = summit_at(clear_day, settled.map(matter => (matter, Treaty(terms))))
+  before = copy game
+  ears: Gesture = match terms {
+    :she_first => :aside
+    :turns => :forward
+    :you_first => :flat
+  }
+
+  _ = game.show(pose_of([ears, :up, :blink]))
+  unwrapped(evening(before, game, :signing))
+}
+
+test "the third treaty earns an epilogue that suits the terms, and play goes on" {
+  expect not signing(:turns, [:bowl]).contains("PEACE")
+  expect signing(:turns, [:hallway, :bowl]).contains("PEACE IN OUR HALLWAY, after 2 days")
+  expect signing(:turns, [:hallway, :bowl]).contains("a Concert of Equals")
+  expect signing(:you_first, [:hallway, :bowl]).contains("the Sun Cat")
+  expect signing(:she_first, [:hallway, :bowl]).contains("the Doormat")
+
+  var at_peace = summit_at(clear_day, Matter.all.map(matter => (matter, Treaty(:turns))))
+  expect not unwrapped(end_of_day(edit at_peace, [], :yield)).contains("PEACE")
+}
