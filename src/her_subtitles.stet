@@ -80,3 +80,21 @@ test "her bluff comes with a qualification, unless her tail is hidden" {
   expect her_subtitle(Sight(bluff, :basket), :bowl, :prickly) == "Remove yourself, or be removed."
   expect her_subtitle(Sight(bluff, :coat), :bowl, :prickly) == "Pass, then. It will be remembered."
 }
+
+test "her offer is subtitled with the terms that a blink would sign" {
+  terms = each(Terms.all)
+  said = her_subtitle(Sight(treaty.her_offer(terms), :nothing), :bowl, each(Mood.all))
+  expect said.contains("we shall always go first") == (terms == :she_first)
+  expect said.contains("you and we shall take turns") == (terms == :turns)
+  expect said.contains("you shall always go first") == (terms == :you_first)
+}
+
+test "her subtitle gives away the plan that her tail does" {
+  mood = each(Mood.all)
+  said =
+    Conduct.all.map(plan => her_subtitle(Sight(rival.posture(plan, mood), :nothing), :bowl, mood))
+  expect Set.of(said).size == Conduct.all.size
+}
+
+expect her_subtitle(Sight(rival.posture(:hold, :gracious), :nothing), :bowl, :gracious)
+  .ends_with("You will, of course, have to do it without our moving.")

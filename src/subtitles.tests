@@ -59,3 +59,19 @@ test "a proposal is subtitled with the terms that she can see" {
   expect subtitle(pose_of([:flat, :up]), about(:hallway, :coat))
     .starts_with("I propose, as the Hallway Convention, that we take turns")
 }
+
+test "a proposal is subtitled with its own terms, and as an ultimatum only with a threat" {
+  expect in_hallway([:aside, :up]).ends_with("that your precedence be recognized in perpetuity.")
+  expect in_hallway([:up]).ends_with("that we take turns, like civilized predators.")
+  expect in_hallway([:flat, :up]).ends_with(phrasebook.ultimatum)
+}
+
+test "an aside says where it's made, and what the hidden gesture promises" {
+  (gesture, cover, aside) = each(
+    (Gesture.aside, Cover.coat, "behind the coat: I am prepared to fold at once."),
+    (Gesture.wrapped, Cover.basket, "behind the laundry basket: I am going nowhere."),
+    (Gesture.blink, Cover.glare, "in the glare: I am, in fact, rather fond of you."),
+  )
+  expect subtitle(pose_of([gesture]), about(:bowl, cover))
+    == "{phrasebook.no_comment} (Off the record, {aside})"
+}
