@@ -208,6 +208,11 @@ pub fn Game.show(edit self, pose: Pose) -> Exchange {
     }
   }
 
+  // Unless she is blinking, she strikes the posture that suits her plan and her mood.
+  claim if result.her_assent() is none {
+    result.hers == Sight(rival.posture(@her_plan(), before.today.mood), before.today.cover)
+  }
+
   // Unless it's hidden or she is blinking, her tail always says something. It never lies.
   claim hidden == :tail or result.hers.pose.eyes == :blink or result.hers.pose.tail is not none
   claim if @day == before.day and result.hers.pose.tail is some(tail) {
@@ -294,6 +299,8 @@ pub fn Game.act(edit self, conduct: Conduct) -> Outcome {
   }
 
   // As the help says, yielding wins goodwill, pushing costs it, and getting by her wins respect.
+  // Holding costs no goodwill unless it's a breach.
+  claim if conduct == :hold and not is_breach { @relations.goodwill >= before.relations.goodwill }
   claim if conduct == :yield {
     @relations.goodwill > before.relations.goodwill or @relations.goodwill == max_level
   }

@@ -42,3 +42,21 @@ test "her tail always tells her plan" {
   conduct = each(Conduct.all)
   expect posture(conduct, each(Mood.all)).tail?.promise == :conduct(conduct)
 }
+
+test "when she expects the player to yield, only courtesy on an idle errand makes her yield too" {
+  meek = [Gesture.aside, :low, :away]
+  expect on_first_meeting(:gracious, :stroll, meek) == :yield
+  expect on_first_meeting(:gracious, :tuna, meek) == :hold
+  expect on_first_meeting(:brisk, :stroll, meek) == :hold
+}
+
+test "her ears bluff only when she's prickly, or too gracious to say what she wants" {
+  mood = each(Mood.all)
+  expected: List<Gesture?> = match mood {
+    :drowsy | :brisk => [:aside, :forward, :flat]
+    :gracious => [:aside, :aside, :forward]
+    :prickly => [:flat, :flat, :flat]
+  }
+
+  expect Conduct.all.map(conduct => posture(conduct, mood).ears) == expected
+}
