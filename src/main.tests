@@ -1,4 +1,5 @@
 // These tests run the real main on a simulated machine.
+import json
 import server/scenarios {
   CommandResult, becomes_true, check_all_or_nothing, read_file, run_command, start_command,
   write_file,
@@ -39,6 +40,17 @@ test "a game that's saved after every move ends up the same as one played at a s
 
     expect read_file("pieces") == read_file("whole")
     expect run_command("pieces", input: "status\n").stdout.contains("bowl:     She goes first.")
+  })
+}
+
+test "every move is saved, even one that only lets a draft lapse" with scenarios {
+  lines = ["blink", "show", "yield", "yield", "blink", "show", "show", "blink", "show", "push"]
+  played = lines[..each(1..=lines.size)]
+  var sitting = Session(Game(1))
+  for line in played { _ = sitting.respond(line) }
+  with_game(() => {
+    _ = run_command("cats --seed 1", input: played.join("\n"))
+    expect json.decode_saved<Game>(read_file("cats") else "") == sitting.game
   })
 }
 

@@ -26,6 +26,12 @@ test "the morning names the part that's really hidden" {
   expect told.contains("neither can see the other's {part.name}") == (cover.hides == part)
 }
 
+test "the picture is blotted out whenever there's cover" {
+  cover = each(Cover.all)
+  expect reply_to(summit_at(Scene { ..clear_day, cover }), []).contains("###")
+    == (cover != :nothing)
+}
+
 test "the morning names her mood" {
   mood = each(Mood.all)
   expect unwrapped(morning(summit_at(Scene { ..clear_day, mood }))).contains("She is {mood.name},")

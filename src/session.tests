@@ -48,6 +48,10 @@ test "showing twice doesn't accept her offer, but a fresh blink does" {
 test "she says why she declines" {
   var sitting = Session(Game(1))
   expect sitting.play(["tail up", "show"]).contains("She declines: she doesn't yet trust your slow")
+
+  // This waits out the second day, when the basket hides a proposal.
+  _ = sitting.play(["push", "yield"])
+  expect sitting.read(["up", "show"]).contains("It's at 66%, and has to be above 66%.")
 }
 
 test "the ledger shows a bluff" {
@@ -195,4 +199,27 @@ test "nothing that follows a showing depends on a hidden part" {
   for line in ["show", each("yield", "hold", "push"), "status"] {
     expect sly.respond(line) == plain.respond(line)
   }
+}
+
+test "relaxing one part leaves the others" {
+  var sitting = at_summit()
+  expect sitting.read(["flat", "low", "away", "relax tail"])
+    .starts_with("You: ears flat, tail relaxed, eyes away")
+}
+
+test "the warning of an unshown pose comes exactly when she hasn't seen what's visible" {
+  var shown = at_summit(:basket)
+  _ = shown.play(["flat", "show"])
+  var changed = copy shown
+  expect not shown.read(["lashing", "yield"]).contains("You didn't show her")
+  expect changed.read(["aside", "yield"]).contains("You didn't show her")
+}
+
+test "a signing is told as one, and judges no signal" {
+  var sitting = at_summit()
+  expect sitting.read(["flat", "up", "blink", "show"]).contains(
+    "Noses are touched. She feels that she has been generous enough for now. "
+      + "Goodwill 7/10 (-3), respect 10/10  === Day 3"
+  )
+  expect sitting.read(["status"]).contains("Goodwill 7/10, respect 10/10.")
 }
