@@ -52,7 +52,14 @@ pub fn Game.matter(self) -> Matter { @today.errand.matter }
 pub fn Game.terms_on(self, matter: Matter) -> Terms? { @treaties.get(matter)?.terms }
 
 // Who goes first today by treaty.
-pub fn Game.entitled(self) -> Cat? { @treaties.get(@matter())?.entitled }
+pub fn Game.entitled(self) -> Cat? {
+  claim match @treaties.get(@today.errand.matter) {
+    none => result is none
+    some(treaty) => result == treaty.entitled
+  }
+
+  @treaties.get(@matter())?.entitled
+}
 
 fn Game.unsettled(self) -> List<Matter> {
   claim every matter: Matter { result.has(matter) == not @treaties.has(matter) }
