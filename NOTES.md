@@ -26,4 +26,5 @@
 - Under a treaty of turns, hers comes first. On her turn the blink that sealed the treaty is judged again, and to hold or push voids the treaty.
 - She is prickly on the day after a scuffle or a broken treaty.
 - The matters come up in rotation, but on even days a settled one makes room for an unsettled one.
+- The epilogue is told again, on the new terms, whenever a treaty is signed and all three then stand.
 - A saved game keeps its own seed, whatever `--seed` says. A file that isn't a saved game, or that something else changes during play, is left alone, and the program exits with 1.

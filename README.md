@@ -22,27 +22,57 @@ day, `ears aside` and then `tail lashing` gives:
 
 ## What's proved
 
-- Two poses that differ only in a part that she can't see get the same reply, and leave the game in
-  the same state.
-- When you act, her trust falls in each signal that she saw that day and that proved false, and in
-  your blink if you broke a treaty. It falls at no other time. Trust is an exact fraction, so the
-  percentage on the screen may not show a very small fall.
-- A treaty is made or replaced only when each cat has seen the other blink, and it has the terms
-  that you both assented to.
-- A treaty ends only if you take her turn or you both replace it. On your turn she lets you through.
-- Her tail, when you can see it, never lies about what she means to do if you act next.
+The proofs hold for any state of the game, and for every move that doesn't crash. They go from a
+command that has been understood to the new state and her reply. Of what's printed, they cover only
+the two things that are named below.
 
-The compiler checks that a subtitle is made from the pose and the situation alone, with no clock,
-chance or other input.
+- **Subtitles.** When you change your pose, its subtitle is made from that pose and today's matter,
+  cover and draft, and from nothing else. The compiler checks that neither cat's subtitle uses a
+  clock, chance or other input.
+- **What she sees.** Two poses that differ only in a part that she can't see get the same reply, and
+  leave the game in the same state. Only showing and acting change the game. A blink or a raised
+  tail lasts for one showing.
+- **Trust.** When you act, her trust falls in each signal that she saw that day and that proved
+  false, and in your blink if you broke a treaty. It falls at no other time. Trust is an exact
+  fraction, so the percentage on the screen may not show a very small fall.
+- **Her reply.** She expects things of you by the same counts that her ledger shows. For a lone
+  gesture that promises to yield, hold or push, the ledger's figure is exactly her odds on it. Each
+  bluff, taken alone, worsens her odds on that gesture's promise, in any pose that has it. Where no
+  treaty decides it, she does what's best for her at those odds, except that she won't push while
+  her draft is on the table.
+- **Signing.** A treaty is made or replaced only when each cat has seen the other blink, and it has
+  the terms that you both assented to. She signs only if she trusts your blink more than at the
+  start. She will sign any draft that she leaves on the table, and never reopens a treaty herself.
+  If she objects that goodwill or respect is lacking, it is, and the level that she needs is at most
+  10.
+- **Keeping treaties.** A treaty ends only if you take her turn or you both replace it. On your turn
+  she lets you through, and turns alternate, starting with hers. The reminder of a treaty says to
+  yield on her turn, and to hold on yours.
+- **Costs.** A signing costs 3 goodwill. A breach or a push costs some, and yielding wins some, as
+  far as the gauge goes. She is prickly on the day after a scuffle or a breach.
+- **Peace.** From any game, whatever the seed brings, you can have all three treaties within 54
+  days, plus 8 for each false blink in her ledger. The proof's player gets them by letting her go
+  first, so it promises no better terms than that.
+- **Her tail,** when you can see it, never lies about what she will do if you act next.
+- **The days.** The matters come up in rotation, apart from an even day's swap for an unsettled one,
+  and cover never comes on two days in a row.
 
 ## What's only tested
 
-- The wording of the subtitles and the narration, and that the game gives them the right pose and
-  situation.
-- How her mood, her errand and her trust decide her reply, which terms she accepts, and that turns
-  alternate.
-- That a patient player can make peace after any history.
-- That a saved game reads back, survives a crash, and isn't overwritten by a second sitting.
+- Reading commands, and which part each cover hides.
+- The wording of the subtitles and how it's broken into lines, that your subtitle assents to just
+  what gets signed, and that hers, and yours under `look`, are given the right pose and situation.
+- That the rest of the screen agrees with the game: her pose, her forecast, the ledger, the verdicts,
+  her reasons and the epilogue, and that each morning prints the reminder. Most of the jokes have no
+  test.
+- What each course is worth to her in each mood and on each errand, when her ears bluff, the goodwill
+  and respect that she asks for, and which offer she prefers. The exact size of most changes in
+  goodwill and respect has only a few examples.
+- That a patient player can win treaties of turns after any history.
+- That every move is saved, and that a saved game reads back, keeps its seed, survives a crash, and
+  isn't overwritten by a second sitting.
+
+## What's checked at run time
 
 A saved file's shape and counts are checked as it's read, but nothing stops you from forging a treaty
-in it. Arithmetic is checked for overflow at run time.
+in it. Arithmetic is checked for overflow.
