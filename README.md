@@ -24,7 +24,7 @@ day, `ears aside` and then `tail lashing` gives:
 
 The proofs hold for any state of the game, and for every move that doesn't crash. They go from a
 command that has been understood to the new state and her reply. Of what's printed, they cover only
-the two things that are named below.
+your subtitle and the words of a treaty's reminder.
 
 - **Subtitles.** When you change your pose, its subtitle is made from that pose and today's matter,
   cover and draft, and from nothing else. The compiler checks that neither cat's subtitle uses a
