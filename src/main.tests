@@ -97,6 +97,15 @@ test "quitting doesn't make her forget a signal" with scenarios {
   })
 }
 
+test "a gesture that was shown is still there in the next sitting" with scenarios {
+  with_game(() => {
+    _ = run_command("cats --seed 1", input: "flat\nshow\nquit\n")
+    expect run_command("cats").stdout.contains("You: ears flat, tail relaxed, eyes relaxed")
+    resumed = run_command("cats", input: "lashing\nshow\n").stdout
+    expect resumed.contains("What she thinks you'll do: yield 5%, hold 5%, push 88%.")
+  })
+}
+
 test "a file that isn't a saved game is refused, and left alone" with scenarios {
   contents = each(
     "",
