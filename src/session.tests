@@ -223,3 +223,16 @@ test "a signing is told as one, and judges no signal" {
   )
   expect sitting.read(["status"]).contains("Goodwill 7/10, respect 10/10.")
 }
+
+// A hidden part isn't saved, since the game mustn't depend on it.
+test "a sitting that's taken up after any move goes on from the same visible pose" (
+  commands: List<Command>,
+) {
+  var sitting = at_summit(each(Cover.all))
+  for command in commands {
+    _ = sitting.obey(command)
+    if command is not :show | :act(_) { continue }
+    resumed = Session(sitting.game)
+    expect resumed.pose == Sight(sitting.pose, sitting.game.today.cover).pose
+  }
+}
