@@ -69,8 +69,8 @@ your subtitle and the words of a treaty's reminder.
   and respect that she asks for, and which offer she prefers. The exact size of most changes in
   goodwill and respect has only a few examples.
 - That a patient player can win treaties of turns after any history.
-- That every move is saved, and that a saved game reads back, keeps its seed, survives a crash, and
-  isn't overwritten by a second sitting.
+- That every move is saved, and that a saved game reads back, keeps its seed and the pose that she
+  last saw, survives a crash, and isn't overwritten by a second sitting.
 
 ## What's checked at run time
 

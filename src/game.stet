@@ -17,6 +17,9 @@ pub data Talks {
   draft: Terms? = none,  // what she assented to in her last reply
 }
 
+// What she can still see of the latest pose.
+pub fn Talks.standing_pose(self) -> Pose { @latest.pose.once_shown() }
+
 // How many times each cat has gone first.
 pub data Score { you: Size = 0, her: Size = 0 }
 

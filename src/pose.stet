@@ -61,6 +61,16 @@ fn Pose.put(edit self, part: Part, gesture: Gesture?) {
   }
 }
 
+// A blink or a raised tail lasts for one showing, so that a leftover blink can't assent to her next
+// offer, and a leftover proposal can't get in the way of accepting it.
+pub fn Pose.once_shown(self) -> Pose {
+  Pose {
+    ears: @ears,
+    tail: if @tail == :up { none } else { @tail },
+    eyes: if @eyes == :blink { none } else { @eyes },
+  }
+}
+
 pub fn Pose.gestures(self) -> List<Gesture> { Part.all.filter_map(part => @at(part)) }
 
 pub fn Pose.threatens(self) -> Bool {

@@ -8,17 +8,16 @@ import ./pose { Conduct, Part, Pose }
 import ./sight { Sight }
 
 // The pose is only a rehearsal until it's shown, so it isn't part of the game.
-pub type Session {
-  pub readonly game: Game,
-  pose: Pose = Pose {},
-  pub readonly has_quit: Bool = false,
-}
+pub type Session { pub readonly game: Game, pose: Pose, pub readonly has_quit: Bool = false }
 
-pub fn Session.new(take game: Game) -> Session { Session { game } }
+pub fn Session.new(take game: Game) -> Session {
+  Session { pose: game.talks.standing_pose(), game }
+}
 
 pub fn Session.welcome(self) -> List<Text> {
   lines = guide.introduction() + narration.morning(@game)
-  if @game.talks.seen.is_empty() { lines } else { lines + narration.talks_so_far(@game) }
+  if @game.talks.seen.is_empty() { return lines }
+  lines + narration.your_pose(@game, @pose) + narration.talks_so_far(@game)
 }
 
 pub fn Session.respond(edit self, line: Str) -> List<Text> {
@@ -87,11 +86,7 @@ fn Session.show(edit self) -> List<Text> {
   exchange = @game.show(@pose)
   lines = narration.her_reply(before, exchange)
   if exchange.agreement() is not none { return lines + @close_day(before, :signing) }
-
-  // These two last for one showing, so that a leftover blink can't assent to her next offer, and a
-  // leftover proposal can't get in the way of accepting it.
-  if @pose.eyes == :blink { @pose.relax(:eyes) }
-  if @pose.tail == :up { @pose.relax(:tail) }
+  @pose = @pose.once_shown()
   lines
 }
 
