@@ -215,6 +215,18 @@ test "the warning of an unshown pose comes exactly when she hasn't seen what's v
   expect changed.read(["aside", "yield"]).contains("You didn't show her")
 }
 
+test "the player is warned of a fresh blink that she hasn't seen" {
+  var sitting = at_summit()
+  expect sitting.read(["blink", "show", "blink"]).contains("I hereby assent")
+  expect sitting.read(["yield"]).starts_with("(You didn't show her that last pose.)")
+}
+
+test "the player is warned of a threat that she hasn't seen withdrawn" {
+  var sitting = at_summit()
+  expect sitting.read(["flat", "show", "relax", "hold"])
+    .starts_with("(You didn't show her that last pose.)")
+}
+
 test "a signing is told as one, and judges no signal" {
   var sitting = at_summit()
   expect sitting.read(["flat", "up", "blink", "show"]).contains(
