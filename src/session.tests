@@ -227,6 +227,20 @@ test "the player is warned of a threat that she hasn't seen withdrawn" {
     .starts_with("(You didn't show her that last pose.)")
 }
 
+test "acting warns exactly when a visible part has changed since the last move" (
+  commands: List<Command>,
+) {
+  var sitting = at_summit(each(Cover.all)), after_move = Pose {}
+  for command in commands {
+    hidden = sitting.game.today.cover.hides
+    has_changed =
+      Part.all.any(part => part != hidden and sitting.pose.at(part) != after_move.at(part))
+    is_warned = unwrapped(sitting.obey(command)).contains("You didn't show her")
+    expect is_warned == (command is :act(_) and has_changed)
+    if command is :show | :act(_) { after_move = sitting.pose }
+  }
+}
+
 test "a signing is told as one, and judges no signal" {
   var sitting = at_summit()
   expect sitting.read(["flat", "up", "blink", "show"]).contains(
