@@ -16,7 +16,7 @@
 ## Other rules
 - A subtitle's situation is the day's matter, what's hidden, and the draft on the table. Hers depends on her mood too.
 - Cover hides the same part of both cats, and never comes on two days in a row. A hidden gesture is subtitled as an aside.
-- A pose counts only once it's shown. She answers the latest one, but judges every gesture that she saw that day, once each.
+- A pose counts only once it's shown, and you're told if you act after changing a visible part without showing it. She answers the latest one, but judges every gesture that she saw that day, once each.
 - A signing ends the day. Nobody goes first, no signal is judged, and it costs 3 goodwill.
 - A gesture starts as trusted 4 times in 6. A kept promise adds one to both numbers, and a bluff adds two to the second.
 - A gesture that keeps being followed by some other conduct comes to predict that conduct. A false blink or raised tail always warns her of a push, even if it was a hold that broke the treaty.

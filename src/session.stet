@@ -92,7 +92,7 @@ fn Session.show(edit self) -> List<Text> {
 
 fn Session.act(edit self, conduct: Conduct) -> List<Text> {
   var lines = List<Text>()
-  if @has_unshown_gesture() { lines.push("(You didn't show her that last pose.)") }
+  if @has_unshown_change() { lines.push("(You didn't show her that last pose.)") }
   before = @game
   outcome = @game.act(conduct)
   lines + @close_day(before, outcome)
@@ -103,7 +103,6 @@ fn Session.close_day(edit self, before: Game, outcome: Outcome) -> List<Text> {
   narration.evening(before, @game, outcome) + narration.morning(@game)
 }
 
-fn Session.has_unshown_gesture(self) -> Bool {
-  visible = Sight(@pose, @game.today.cover).pose
-  not visible.gestures().all(gesture => @game.talks.latest.pose.at(gesture.part) == gesture)
+fn Session.has_unshown_change(self) -> Bool {
+  Sight(@pose, @game.today.cover).pose != @game.talks.standing_pose()
 }
