@@ -41,3 +41,13 @@ pub fn summit_at(today: Scene, treaties: [(Matter, Treaty)] = []) -> Game {
 
 // The printed lines as one, so that a test needn't know where they were broken.
 pub fn unwrapped(lines: [Text]) -> Text { lines.map(line => Text(line.trim())).join(" ") }
+
+// Whether a subtitle that explains a word, as in "by 'after' I mean", has used that word before.
+pub fn explains_only_what_it_said(subtitle: Str) -> Bool {
+  lowered = subtitle.lower_ascii()
+  (said, some(explanation)) = lowered.cut_text("by '") else return true
+  said.contains(explanation.cut('\'').0)
+}
+
+expect explains_only_what_it_said("After you. By 'after' I mean 'before'.")
+expect not explains_only_what_it_said("Pass. By 'after' I mean 'before'.")

@@ -1,4 +1,4 @@
-import ./helpers { all_poses, pose_of }
+import ./helpers { all_poses, explains_only_what_it_said, pose_of }
 import ./pose { Gesture }
 
 fn about(matter: Matter, cover: Cover = :nothing, draft: Terms? = none) -> Situation {
@@ -40,6 +40,11 @@ test "a position is qualified exactly when its signals are mixed" {
 
   text = subtitle(pose, about(each(Matter.all)))
   expect Part.all.any(part => text.contains(phrasebook.hedge(part))) == (promised > 1)
+}
+
+test "a subtitle only explains a word that it has said" {
+  situation = about(each(Matter.all), each(Cover.all))
+  expect explains_only_what_it_said(subtitle(each(all_poses()), situation))
 }
 
 test "a hidden part is an aside, and doesn't qualify the position" {
