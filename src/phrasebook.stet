@@ -44,15 +44,17 @@ pub table emphasis(part: Part, conduct: Conduct) -> Str {
   _     | :push  => "The necessary preparations are well advanced."
 }
 
-// A gesture that contradicts the one before it. It follows a hedge, such as "That said,".
-pub table qualification(earlier: Conduct, later: Conduct) -> Str {
-  :yield | :hold  => "my withdrawal will not involve my moving."
-  :yield | :push  => "by 'after' I may, in certain respects, mean 'before'."
-  :hold  | :yield => "my position is immovable only in the sense that I will move."
-  :hold  | :push  => "I may do some of my staying put at speed, toward you."
-  :push  | :yield => "the offensive may take the form of a retreat."
-  :push  | :hold  => "the advance will be conducted from a seated position."
-  _      | _      => "I agree with myself."
+// A gesture that contradicts the one before it. It follows a hedge, such as "That said,". Only the
+// ears say "After you", and only the tail is sure to be answering them.
+pub table qualification(part: Part, earlier: Conduct, later: Conduct) -> Str {
+  _     | :yield | :hold  => "my withdrawal will not involve my moving."
+  :tail | :yield | :push  => "by 'after' I may, in certain respects, mean 'before'."
+  _     | :yield | :push  => "my deference may, from the front, resemble a charge."
+  _     | :hold  | :yield => "my position is immovable only in the sense that I will move."
+  _     | :hold  | :push  => "I may do some of my staying put at speed, toward you."
+  _     | :push  | :yield => "the offensive may take the form of a retreat."
+  _     | :push  | :hold  => "the advance will be conducted from a seated position."
+  _     | _      | _      => "I agree with myself."
 }
 
 pub table hedge(part: Part) -> Str {

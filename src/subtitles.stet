@@ -54,5 +54,5 @@ fn sentence(part: Part, conduct: Conduct, stated: [Conduct], matter: Matter) -> 
   previous = stated.last() else return phrasebook.opening(part, conduct, matter)
   if conduct == previous { return phrasebook.emphasis(part, conduct) }
   if stated.has(conduct) { return phrasebook.retraction }
-  "{phrasebook.hedge(part)} {phrasebook.qualification(previous, conduct)}"
+  "{phrasebook.hedge(part)} {phrasebook.qualification(part, previous, conduct)}"
 }

@@ -18,7 +18,10 @@ expect in_hallway([:aside, :lashing])
 
 expect in_hallway([:aside, :lashing, :away]).ends_with(phrasebook.retraction)
 expect in_hallway([:aside, :lashing, :narrowed]).ends_with(phrasebook.muddle)
-expect not in_hallway([:low, :staring]).contains("by 'after'")
+
+expect in_hallway([:low, :staring])
+  .ends_with("my deference may, from the front, resemble a charge.")
+
 expect in_hallway([:flat, :blink]).ends_with(phrasebook.awkward_goodwill)
 
 test "every part counts, so no two poses share a subtitle" {
