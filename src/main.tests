@@ -110,6 +110,7 @@ test "a file that isn't a saved game is refused, and left alone" with scenarios 
   contents = each(
     "",
     "Dear diary",
+    `{"seed": 42}`,
     `{"seed":1,"whiskers":2}`,
     `{"seed":1,"day":9223372036854775807}`,
     `{"seed":1,"memory":{"records":[["flat",{"kept":72057594037927936}]]}}`,
