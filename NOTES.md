@@ -28,4 +28,4 @@
 - The matters come up in rotation, but on even days a settled one makes room for an unsettled one.
 - The epilogue is told again, on the new terms, whenever a treaty is signed and all three then stand.
 - A game that's taken up in the middle of a day goes on from the pose that she last saw. A gesture that was hidden or never shown isn't saved.
-- A saved game keeps its own seed, whatever `--seed` says. A file that isn't a saved game, or that something else changes during play, is left alone, and the program exits with 1.
+- A saved game keeps its own seed, whatever `--seed` says. A file that isn't a whole saved game, or that something else changes during play, is left alone, and the program exits with 1.

@@ -7,6 +7,17 @@ import server/scenarios {
 
 fn with_game(scene: fn()) { scenarios.run(main, autostart: false, scene) }
 
+// A new game's file, with these parts put in.
+fn saved_with(changes: Str) -> Text {
+  var parts = Map<Text, Text>()
+  for source in [json.encode(Game(1)), Text(changes)] {
+    parsed = json.parse(source)
+    for part in parsed.root().entries() { parts[part.name] = part.value.json() }
+  }
+
+  "\{{parts.map((name, value) => "\"{name}\":{value}").join(",")}}"
+}
+
 const first_day: [u8] = embed "../test/first-day.txt"
 
 test "a day is played from the first gesture to the verdict, until the player quits"
@@ -68,7 +79,7 @@ test "a game that was saved with a treaty broken by holding is still read" with 
   with_game(() => {
     write_file(
       "cats",
-      `{"seed":1,"day":9,"memory":{"records":[["blink",{"kept":1,"bluffs":[0,1,0]}]]}}`,
+      saved_with(`{"day":9,"memory":{"records":[["blink",{"kept":1,"bluffs":[0,1,0]}]]}}`),
     )
     resumed = run_command("cats", input: "blink\nshow\n").stdout
     expect resumed.contains("What she thinks you'll do: yield 38%, hold 38%, push 23%.")
@@ -108,16 +119,16 @@ test "a gesture that was shown is still there in the next sitting" with scenario
 
 test "a file that isn't a saved game is refused, and left alone" with scenarios {
   contents = each(
-    "",
+    Text(""),
     "Dear diary",
     `{"seed": 42}`,
-    `{"seed":1,"whiskers":2}`,
-    `{"seed":1,"day":9223372036854775807}`,
-    `{"seed":1,"memory":{"records":[["flat",{"kept":72057594037927936}]]}}`,
-    `{"seed":1,"talks":{"latest":{"pose":{"ears":"blink"}}}}`,
-    `{"seed":1,"score":{"you":1}}`,
-    `{"seed":1,"day":2,"memory":{"records":[["flat",{"bluffs":[0,0,1]}]]}}`,
-    `{"seed":1,"treaties":[["bowl",{"terms":"you_first","entitled":"her"}]]}`,
+    saved_with(`{"whiskers":2}`),
+    saved_with(`{"day":9223372036854775807}`),
+    saved_with(`{"memory":{"records":[["flat",{"kept":72057594037927936}]]}}`),
+    saved_with(`{"talks":{"latest":{"pose":{"ears":"blink"}}}}`),
+    saved_with(`{"score":{"you":1}}`),
+    saved_with(`{"day":2,"memory":{"records":[["flat",{"bluffs":[0,0,1]}]]}}`),
+    saved_with(`{"treaties":[["bowl",{"terms":"you_first","entitled":"her"}]]}`),
   )
 
   with_game(() => {

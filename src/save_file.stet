@@ -23,8 +23,17 @@ pub fn SaveFile.open(take path: Path) -> SaveFile {
 pub fn SaveFile.game(self) -> Game? {
   contents = try @contents
   game = json.decode_saved<Game>(contents) catch _ { fail Problem.not_a_game }
-  if not game.has_plausible_counts() { fail Problem.not_a_game }
+  if not has_every_part(contents) or not game.has_plausible_counts() { fail Problem.not_a_game }
   game
+}
+
+// Every version has saved all of these. Decoding fills in any that are missing, and so would take
+// another program's {"seed": 42} for a new game.
+fn has_every_part(contents: [u8]) -> Bool {
+  saved = json.parse(contents) catch _ { return false }
+  ["seed", "day", "today", "talks", "memory", "relations", "treaties", "score"].all(
+    part => saved.at(part).has_value()
+  )
 }
 
 // Refuses to write over the moves of another sitting that has the same file open.
