@@ -38,6 +38,18 @@ fn after_acting(take game: Game, conduct: Conduct) -> Game {
 }
 
 fn Session.obey(edit self, command: Command) -> List<Text> {
+  // A change of pose is the one that was asked for, and asking a question changes no part.
+  claim every part: Part {
+    was = (old @pose).at(part)
+    match command {
+      :set(gesture) => @pose.at(part) == if part == gesture.part { gesture } else { was }
+      :relax(relaxed) => @pose.at(part) == if part == relaxed { none } else { was }
+      :relax_all => @pose.at(part) is none
+      :show | :act(_) => true
+      else => @pose.at(part) == was
+    }
+  }
+
   // A change of pose is answered with the new pose's subtitle.
   claim if command is :set(_) | :relax(_) | :relax_all {
     result == narration.your_pose(@game, @pose)
