@@ -3,6 +3,10 @@
 ## Open questions
 - Should "daily" follow the calendar? We assume not: a day is one meeting, and the next follows at once.
 - Should the game end? We assume not: the third treaty earns an epilogue, and the cats go on meeting.
+- Should keeping a treaty win respect? We assume not. So a player who has given her all three matters with respect below 4 can only improve the terms by breaking a treaty, although the epilogue invites them to improve the terms.
+- Is a raised tail a bluff if you then break a treaty by holding? We assume so, as with the blink, although the help and the ledger say that both only promise "I won't push".
+- Should her tail bind her for the whole day, as your signals bind you? We assume not: it tells what she will do if you act next. She may raise it with an offer, and push after all if your next pose lets the offer lapse.
+- Should the epilogue be told only once? We assume not: it's told again, on the new terms and with the new count of days, whenever a treaty is signed and all three then stand.
 
 ## Rules that must always hold
 1. The same pose in the same situation always has the same subtitle.
@@ -26,6 +30,5 @@
 - Under a treaty of turns, hers comes first. On her turn the blink that sealed the treaty is judged again, and to hold or push voids the treaty.
 - She is prickly on the day after a scuffle or a broken treaty.
 - The matters come up in rotation, but on even days a settled one makes room for an unsettled one.
-- The epilogue is told again, on the new terms, whenever a treaty is signed and all three then stand.
 - A game that's taken up in the middle of a day goes on from the pose that she last saw. A gesture that was hidden or never shown isn't saved.
 - A saved game keeps its own seed, whatever `--seed` says. A file that isn't a whole saved game, or that something else changes during play, is left alone, and the program exits with 1.

@@ -26,20 +26,21 @@ The proofs hold for any state of the game, and for every move that doesn't crash
 command that has been understood to the new state and her reply. Of what's printed, they cover only
 your subtitle and the words of a treaty's reminder.
 
-- **Subtitles.** When you change your pose, its subtitle is made from that pose and today's matter,
-  cover and draft, and from nothing else. The compiler checks that neither cat's subtitle uses a
-  clock, chance or other input.
+- **Subtitles.** Your pose changes just as you asked, and its subtitle is made from that pose and
+  today's matter, cover and draft, and from nothing else. The compiler checks that neither cat's
+  subtitle uses a clock, chance or other input.
 - **What she sees.** Two poses that differ only in a part that she can't see get the same reply, and
   leave the game in the same state. Only showing and acting change the game. A blink or a raised
   tail lasts for one showing.
 - **Trust.** When you act, her trust falls in each signal that she saw that day and that proved
-  false, and in your blink if you broke a treaty. It falls at no other time. Trust is an exact
-  fraction, so the percentage on the screen may not show a very small fall.
+  false. Breaking a treaty, even without a push, proves your blink false, and a raised tail too if
+  she saw one that day. Trust falls at no other time. It's an exact fraction, so the percentage on
+  the screen may not show a very small fall.
 - **Her reply.** She expects things of you by the same counts that her ledger shows. For a lone
   gesture that promises to yield, hold or push, the ledger's figure is exactly her odds on it. Each
   bluff, taken alone, worsens her odds on that gesture's promise, in any pose that has it. Where no
-  treaty decides it, she does what's best for her at those odds, except that she won't push while
-  her draft is on the table.
+  treaty decides it, she does what's best for her at those odds, except that while her draft is
+  on the table, she holds where she would have pushed.
 - **Signing.** A treaty is made or replaced only when each cat has seen the other blink, and it has
   the terms that you both assented to. She signs only if she trusts your blink more than at the
   start. She will sign any draft that she leaves on the table, and never reopens a treaty herself.
@@ -63,12 +64,14 @@ your subtitle and the words of a treaty's reminder.
 - The wording of the subtitles and how it's broken into lines, that your subtitle assents to just
   what gets signed, and that hers, and yours under `look`, are given the right pose and situation.
 - That the rest of the screen agrees with the game: her pose, her forecast, the ledger, the verdicts,
-  her reasons and the epilogue, and that each morning prints the reminder. Most of the jokes have no
-  test.
+  her reasons, the warning of an unshown pose and the epilogue, and that each morning prints the
+  reminder. Most of the jokes have no test.
 - What each course is worth to her in each mood and on each errand, when her ears bluff, the goodwill
   and respect that she asks for, and which offer she prefers. The exact size of most changes in
   goodwill and respect has only a few examples.
-- That a patient player can win treaties of turns after any history.
+- That a patient player can make peace after any history, and win treaties of turns after a hundred
+  days of lies. Better terms can't always be had: while she goes first in all three matters, her
+  respect can't rise until you break a treaty.
 - That every move is saved, and that a saved game reads back, keeps its seed and the pose that she
   last saw, survives a crash, and isn't overwritten by a second sitting.
 

@@ -46,7 +46,7 @@ pub type Objection =
 pub data Position { today: Scene, relations: Relations, blink_trust: Trust, in_force: Terms? }
 
 pub fn Position.objection(self, terms: Terms) -> Objection? {
-  // What she says is lacking is lacking, and can be had.
+  // What she says is lacking is lacking, and the level that she needs is on the gauge.
   claim match result {
     some(:cannot_see_eyes) => @today.cover == :glare
     some(:already_in_force) => @in_force == terms

@@ -171,6 +171,7 @@ test "a patient player can make peace after a hundred days of lies" {
   var game = Game(u32(each(0..20)))
   for _ in 0..100 { game.play([:show([:aside, :up, :blink]), :act(:push)]) }
   expect game.makes_peace_within(700)
+  expect Matter.all.all(matter => game.terms_on(matter) == :turns)
 }
 
 // The proof only covers runs that don't panic.
