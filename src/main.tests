@@ -163,3 +163,56 @@ test "whatever fails, a move is saved whole or not at all" with scenarios {
     check_all_or_nothing("cats", input: "flat\nshow\n")
   })
 }
+
+// A game on its seventh day, with all three treaties. Each is a matter, its terms and whose turn it
+// is.
+fn saved_at_peace(goodwill: Int, respect: Int, treaties: [(Str, Str, Str)]) -> Text {
+  signed = treaties.map(((matter, terms, entitled)) => {
+    "[\"{matter}\",\{\"terms\":\"{terms}\",\"entitled\":\"{entitled}\"}]"
+  })
+
+  """
+    \{"seed":6,"day":7,"today":\{"errand":"patrol","mood":"gracious","cover":"nothing"},
+    "talks":\{"latest":\{"pose":\{}},"seen":[]},
+    "memory":\{"records":[["blink",\{"kept":3,"bluffs":[0,0,0]}]]},
+    "relations":\{"goodwill":{goodwill},"respect":{respect}},
+    "treaties":[{signed.join(",")}],"score":\{"you":0,"her":3}}
+    """
+}
+
+fn saved_doormat() -> Text {
+  saved_at_peace(0, 0, [
+    ("bowl", "she_first", "her"),
+    ("radiator", "she_first", "her"),
+    ("hallway", "she_first", "her"),
+  ])
+}
+
+const doormat_keeps_treaties: [u8] = embed "../test/doormat-keeps-treaties.txt"
+const doormat_wins_turns: [u8] = embed "../test/doormat-wins-turns.txt"
+
+test "the Doormat wins respect by keeping the treaties, and then a treaty of turns" with scenarios {
+  with_game(() => {
+    write_file("cats", saved_doormat())
+    expect run_command("cats", input: "yield\n".repeat(5))
+      == CommandResult { stdout: doormat_keeps_treaties.utf8_lossy() }
+    expect run_command("cats", input: "yield\ntail up\nslow blink\nshow\n")
+      == CommandResult { stdout: doormat_wins_turns.utf8_lossy() }
+  })
+}
+
+const both_keep_treaties: [u8] = embed "../test/both-keep-treaties.txt"
+
+test "keeping a treaty wins respect on her turn, and not on the player's" with scenarios {
+  saved = saved_at_peace(5, 2, [
+    ("hallway", "turns", "you"),
+    ("radiator", "turns", "her"),
+    ("bowl", "you_first", "you"),
+  ])
+
+  with_game(() => {
+    write_file("cats", saved)
+    expect run_command("cats", input: "hold\nyield\nhold\n")
+      == CommandResult { stdout: both_keep_treaties.utf8_lossy() }
+  })
+}
