@@ -323,6 +323,17 @@ pub fn Game.act(edit self, conduct: Conduct) -> Outcome {
     @relations.respect > before.relations.respect or @relations.respect == max_level
   }
 
+  // Keeping a treaty on her turn wins 1 respect, if it's below 4. On the player's turn, only a push
+  // changes respect, and that wins some.
+  spec respect = before.relations.respect
+  claim if before.entitled() == :her and not is_breach {
+    @relations.respect == if respect < 4 { respect + 1 } else { respect }
+  }
+
+  claim if before.entitled() == :you {
+    @relations.respect == if conduct == :push { min(respect + 2, max_level) } else { respect }
+  }
+
   // A new day begins, and cover never comes on two days in a row.
   claim @day == before.day + 1 and @keeps_agenda()
   claim before.today.cover == :nothing or @today.cover == :nothing

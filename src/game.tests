@@ -1,6 +1,6 @@
 import ./helpers { pose_of }
 import ./memory { Record }
-import ./peace { make_peace }
+import ./peace { make_peace, win_turns }
 import ./rival { Mood }
 import ./sight { Cover }
 
@@ -180,6 +180,23 @@ test "the proof's doormat gets to the end, after any history" (seed: Seed, moves
   game.play(moves)
   make_peace(edit game)
   expect game.is_at_peace()
+}
+
+// The proof doesn't say that a matter ever comes up without cover.
+test "turns on all three matters can be won from any terms, without a breach" (
+  seed: Seed,
+  relations: Relations,
+  treaties: Map<Matter, Treaty>,
+  moves: List<Move>,
+) {
+  var game = Game { seed, relations, treaties }
+  game.play(moves)
+  before = copy game
+  win_turns(edit game)
+  expect Matter.all.all(matter => game.terms_on(matter) == :turns)
+
+  // Any breach would be on record as a false blink.
+  expect game.memory.record(:blink).bluffs == before.memory.record(:blink).bluffs
 }
 
 test "any game that was played can be saved and read back" (seed: Seed, moves: List<Move>) {

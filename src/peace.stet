@@ -1,11 +1,13 @@
-// A proof that peace can be made from any game at all, whatever moods and cover the seed brings. It
-// plays a doormat, who only blinks, yields and offers her precedence. Only a test calls this.
+// Proofs that no game is a dead end, whatever moods and cover the seed brings. Each is a player who
+// can start from any game at all. Only tests call them.
+import ./diplomacy { respect_price }
 import ./game { Game }
 import ./hallway { Matter }
 import ./pose { Pose }
 
+// This plays a doormat, who only blinks, yields and offers her precedence.
 pub fn make_peace(edit game: Game) {
-  claim game.is_at_peace()
+  claim game.is_at_peace() and blinks_owed(game) == 0
   claim game.day - (old game).day <= 54 + 8 * (old game).memory.record(:blink).bluff_count()
 
   give_way(edit game, 1)  // This clears the table, so that a blink won't sign anything.
@@ -26,6 +28,7 @@ fn win_trust(edit game: Game) {
   proved require game.talks.draft is none
   claim blinks_owed(game) == 0
   claim game.day - (old game).day == 2 * blinks_owed(old game)
+  claim Game.act never returned :breach
 
   // The glare hides a blink, but not on two days in a row.
   owed = blinks_owed(game)
@@ -90,20 +93,27 @@ table odd_day_of(matter: Matter) -> Int {
 fn give_way(edit game: Game, days: Int) {
   spec before = old game
   proved require days >= 1
-  claim game.day == before.day + days and game.keeps_agenda() and game.talks.draft is none
+  claim game.day == before.day + days and game.keeps_agenda()
+  claim game.talks.draft is none and game.talks.seen.is_empty()
   claim game.relations.goodwill >= min(before.relations.goodwill + days, 10)
   claim blinks_owed(game) <= blinks_owed(before)
-  claim every matter: Matter { game.treaties.has(matter) == before.treaties.has(matter) }
+  claim every matter: Matter { game.terms_on(matter) == before.terms_on(matter) }
+  claim if before.is_at_peace() { game.relations.respect >= before.relations.respect }
+  claim Game.act never returned :breach
   claim if days == 1 {
     before.today.cover == :nothing or game.today.cover == :nothing
   }
 
   for done in 0..days {
     invariant game.day == before.day + done
-    invariant if done > 0 { game.keeps_agenda() and game.talks.draft is none }
+    invariant if done > 0 {
+      game.keeps_agenda() and game.talks.draft is none and game.talks.seen.is_empty()
+    }
+
     invariant game.relations.goodwill >= min(before.relations.goodwill + done, 10)
     invariant blinks_owed(game) <= blinks_owed(before)
-    invariant every matter: Matter { game.treaties.has(matter) == before.treaties.has(matter) }
+    invariant every matter: Matter { game.terms_on(matter) == before.terms_on(matter) }
+    invariant if before.is_at_peace() { game.relations.respect >= before.relations.respect }
     invariant if done == 0 { game.today == before.today }
     invariant if done == 1 {
       before.today.cover == :nothing or game.today.cover == :nothing
@@ -111,4 +121,57 @@ fn give_way(edit game: Game, days: Int) {
 
     _ = game.act(:yield)
   }
+}
+
+// This goes on from the doormat's peace to equal terms, and never breaks a treaty on the way.
+pub fn win_turns(edit game: Game) {
+  claim every matter: Matter { game.terms_on(matter) == :turns }
+  claim Game.act never returned :breach
+
+  make_peace(edit game)
+  win_respect(edit game)
+  propose_turns(edit game, :hallway)
+  propose_turns(edit game, :radiator)
+  propose_turns(edit game, :bowl)
+}
+
+spec fn lacks_only_goodwill(game: Game) -> Bool {
+  game.is_at_peace() and blinks_owed(game) == 0 and game.relations.respect >= respect_price(:turns)
+}
+
+fn win_respect(edit game: Game) {
+  proved require game.is_at_peace() and blinks_owed(game) == 0
+  claim lacks_only_goodwill(game)
+  claim Game.act never returned :breach
+
+  give_way(edit game, 1)  // This clears the table, so that a push won't make a blink false.
+  for done in 0..respect_price(:turns) {
+    invariant game.is_at_peace() and blinks_owed(game) == 0 and game.talks.seen.is_empty()
+    invariant game.relations.respect >= done
+
+    _ = game.act(if game.entitled() == :her { :yield } else { :push })
+  }
+}
+
+fn propose_turns(edit game: Game, matter: Matter) {
+  spec before = old game
+  proved require lacks_only_goodwill(game)
+  claim lacks_only_goodwill(game)
+  claim Game.act never returned :breach
+  claim every other: Matter {
+    game.terms_on(other) == if other == matter { :turns } else { before.terms_on(other) }
+  }
+
+  if game.terms_on(matter) == :turns { return }
+  give_way(edit game, 10)
+
+  // The seed decides how long this wait is, so it isn't proved to end. But she stays ready to sign.
+  while game.matter() != matter or game.today.cover != :nothing {
+    invariant lacks_only_goodwill(game) and game.relations.goodwill == 10
+    invariant every other: Matter { game.terms_on(other) == before.terms_on(other) }
+
+    give_way(edit game, 1)
+  }
+
+  _ = game.show(Pose { tail: :up, eyes: :blink })
 }
