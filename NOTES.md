@@ -3,7 +3,6 @@
 ## Open questions
 - Should "daily" follow the calendar? We assume not: a day is one meeting, and the next follows at once.
 - Should the game end? We assume not: the third treaty earns an epilogue, and the cats go on meeting.
-- Should keeping a treaty win respect? We assume not. So a player who has given her all three matters with respect below 4 can only improve the terms by breaking a treaty, although the epilogue invites them to improve the terms.
 - Is a raised tail a bluff if you then break a treaty by holding? We assume so, as with the blink, although the help and the ledger say that both only promise "I won't push".
 - Should her tail bind her for the whole day, as your signals bind you? We assume not: it tells what she will do if you act next. She may raise it with an offer, and push after all if your next pose lets the offer lapse.
 - Should the epilogue be told only once? We assume not: it's told again, on the new terms and with the new count of days, whenever a treaty is signed and all three then stand.
@@ -16,6 +15,7 @@
 5. She never breaks a treaty. It stands until I break it, or we both agree to a new one.
 6. However badly I have behaved, I can still make peace.
 7. Her tail never lies.
+8. From any game that play can reach, I can get a treaty of turns on all three matters without breaking a treaty.
 
 ## Other rules
 - A subtitle's situation is the day's matter, what's hidden, and the draft on the table. Hers depends on her mood too.
@@ -28,6 +28,7 @@
 - A blink or a raised tail lasts for one showing, and a draft lapses unless the next pose assents to it.
 - If you blink, or propose terms that she refuses, she offers turns or her own precedence when she would sign them, unless cover hides a part that the offer needs. She never reopens a treaty herself.
 - Under a treaty of turns, hers comes first. On her turn the blink that sealed the treaty is judged again, and to hold or push voids the treaty.
+- To yield on her turn, under her precedence or under turns, wins 1 goodwill, and 1 respect if that's below 4.
 - She is prickly on the day after a scuffle or a broken treaty.
 - The matters come up in rotation, but on even days a settled one makes room for an unsettled one.
 - A game that's taken up in the middle of a day goes on from the pose that she last saw. A gesture that was hidden or never shown isn't saved.

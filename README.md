@@ -50,10 +50,14 @@ your subtitle and the words of a treaty's reminder.
   she lets you through, and turns alternate, starting with hers. The reminder of a treaty says to
   yield on her turn, and to hold on yours.
 - **Costs.** A signing costs 3 goodwill. A breach or a push costs some, and yielding wins some, as
-  far as the gauge goes. She is prickly on the day after a scuffle or a breach.
+  far as the gauge goes. Keeping a treaty on her turn wins 1 respect if that's below 4, and
+  otherwise none. She is prickly on the day after a scuffle or a breach.
 - **Peace.** From any game, whatever the seed brings, you can have all three treaties within 54
   days, plus 8 for each false blink in her ledger. The proof's player gets them by letting her go
-  first, so it promises no better terms than that.
+  first.
+- **Equal terms.** From any game, and without breaking a treaty, you can bring her to sign turns on
+  each of the three matters, once it comes up on a day without cover. The seed decides when that is,
+  so it's only tested that the day comes.
 - **Her tail,** when you can see it, never lies about what she will do if you act next.
 - **The days.** The matters come up in rotation, apart from an even day's swap for an unsettled one,
   and cover never comes on two days in a row.
@@ -70,8 +74,7 @@ your subtitle and the words of a treaty's reminder.
   and respect that she asks for, and which offer she prefers. The exact size of most changes in
   goodwill and respect has only a few examples.
 - That a patient player can make peace after any history, and win treaties of turns after a hundred
-  days of lies. Better terms can't always be had: while she goes first in all three matters, her
-  respect can't rise until you break a treaty.
+  days of lies.
 - That every move is saved, and that a saved game reads back, keeps its seed and the pose that she
   last saw, survives a crash, and isn't overwritten by a second sitting.
 

@@ -378,7 +378,7 @@ pub fn Game.act(edit self, conduct: Conduct) -> Outcome {
 fn Game.end_day(edit self, outcome: Outcome) {
   claim @keeps_agenda()
 
-  @relations = @relations.shifted(outcome.goodwill, outcome.respect)
+  @relations = @relations.after(outcome)
   if outcome.first == :you { @score.you += 1 }
   if outcome.first == :her { @score.her += 1 }
   @day += 1

@@ -29,6 +29,7 @@ pub fn help() -> List<Text> {
 
     ACT, to end the day. Every signal that she saw today is then judged.
       yield    Let her go first. It wins goodwill, and costs a little respect.
+               But keeping a treaty on her turn wins 1 respect, if that's below 4.
       hold     Stand fast, and go first if she yields, which wins respect.
       push     Go first, unless she pushes too. It wins respect, at a price.
     Her ears may bluff, but her tail never lies.
@@ -92,3 +93,5 @@ test "the help and the ledger say what each gesture really promises" {
       and row[column..].trim_prefix("{gesture.part.name} ").starts_with(gesture.name)
   )
 }
+
+expect help().join(" ").contains("keeping a treaty on her turn wins 1 respect, if that's below 4.")

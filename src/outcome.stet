@@ -13,7 +13,7 @@ pub table Outcome | first: Cat? | goodwill: Int | respect: Int | leaves_grudge: 
   you_shoved      | :you        | -2            | 2            | false
   scuffle         | none        | -3            | 1            | true
   signing         | none        | -3            | 0            | false
-  you_kept_treaty | :her        | 1             | 0            | false
+  you_kept_treaty | :her        | 1             | 1            | false
   she_kept_treaty | :you        | 0             | 0            | false
   breach          | :you        | -5            | 0            | true
 }
@@ -35,8 +35,16 @@ pub type Level = Int where 0 <= it <= max_level
 // How much she likes the player, and how seriously she takes them.
 pub data Relations { goodwill: Level = 3, respect: Level = 2 }
 
+// Keeping treaties wins enough respect for a treaty of turns, and no more.
+const max_respect_from_treaties = 4
+
+pub fn Relations.after(self, outcome: Outcome) -> Relations {
+  is_taken_for_granted = outcome is :you_kept_treaty and @respect >= max_respect_from_treaties
+  @shifted(outcome.goodwill, if is_taken_for_granted { 0 } else { outcome.respect })
+}
+
 // Both are gauges, which stop at their ends.
-pub fn Relations.shifted(self, goodwill: Int, respect: Int) -> Relations {
+fn Relations.shifted(self, goodwill: Int, respect: Int) -> Relations {
   Relations {
     goodwill: (@goodwill + goodwill).clamp(0, max_level),
     respect: (@respect + respect).clamp(0, max_level),
