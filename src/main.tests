@@ -216,3 +216,16 @@ test "keeping a treaty wins respect on her turn, and not on the player's" with s
       == CommandResult { stdout: both_keep_treaties.utf8_lossy() }
   })
 }
+
+const breach_by_holding: [u8] = embed "../test/breach-by-holding.txt"
+const breach_by_pushing: [u8] = embed "../test/breach-by-pushing.txt"
+
+test "any breach proves the blink false, but only a push proves a raised tail false"
+    with scenarios {
+  (conduct, told) = each(("hold", breach_by_holding), ("push", breach_by_pushing))
+  with_game(() => {
+    write_file("cats", saved_doormat())
+    expect run_command("cats", input: "tail up\nshow\n{conduct}\n")
+      == CommandResult { stdout: told.utf8_lossy() }
+  })
+}
