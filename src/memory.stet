@@ -58,7 +58,8 @@ pub spec fn is_false(gesture: Gesture, conduct: Conduct, is_breach: Bool) -> Boo
     :aside | :low | :away => conduct != :yield
     :forward | :wrapped | :narrowed => conduct != :hold
     :flat | :lashing | :staring => conduct != :push
-    :up | :blink => conduct == :push or is_breach
+    :up => conduct == :push
+    :blink => conduct == :push or is_breach
   }
 }
 

@@ -262,3 +262,41 @@ test "a sitting that's taken up after any move goes on from the same visible pos
     expect resumed.pose == Sight(sitting.pose, sitting.game.today.cover).pose
   }
 }
+
+// Whether the help says that a gesture rules this out. Its promise is the heading of its column.
+fn help_rules_out(gesture: Gesture, conduct: Conduct, is_breach: Bool) -> Bool {
+  help = guide.help()
+  if is_breach and unwrapped(help).contains("any breach makes the {gesture.name} false") {
+    return true
+  }
+
+  entry = gesture.label().trim_prefix("slow ")
+  column =
+    help[2..5].filter_map(row => row.find_bytes(entry)).first() else panic("{entry} is listed")
+  promise = help[1][column..]
+  if promise == "I won't push" {
+    conduct == :push
+  } else {
+    not promise.starts_with("I'll {conduct.name}")
+  }
+}
+
+test "her trust in a signal falls just when the player has done what the help says it rules out" {
+  treaties = each(
+    List<(Matter, Treaty)>(),
+    [(:radiator, Treaty(:she_first))],
+    [(:radiator, Treaty(:turns))],
+    [(:radiator, Treaty(:you_first))],
+  )
+  shown = each(Gesture.all)
+  conduct = each(Conduct.all)
+  var sitting =
+    Session(summit_at(Scene { errand: :chill, mood: :drowsy, cover: :nothing }, treaties))
+  before = copy sitting.game.memory
+  is_breach = sitting.play([shown.name, "show", conduct.name]).contains("the treaty is void")
+  for gesture in Gesture.all {
+    was_given = gesture == shown or (gesture == :blink and is_breach)  // It sealed the treaty.
+    expect sitting.game.memory.trust(gesture).is_below(before.trust(gesture))
+      == (was_given and help_rules_out(gesture, conduct, is_breach))
+  }
+}
