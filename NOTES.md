@@ -3,7 +3,6 @@
 ## Open questions
 - Should "daily" follow the calendar? We assume not: a day is one meeting, and the next follows at once.
 - Should the game end? We assume not: the third treaty earns an epilogue, and the cats go on meeting.
-- Is a raised tail a bluff if you then break a treaty by holding? We assume so, as with the blink, although the help and the ledger say that both only promise "I won't push".
 - Should her tail bind her for the whole day, as your signals bind you? We assume not: it tells what she will do if you act next. She may raise it with an offer, and push after all if your next pose lets the offer lapse.
 - Should the epilogue be told only once? We assume not: it's told again, on the new terms and with the new count of days, whenever a treaty is signed and all three then stand.
 
@@ -16,6 +15,7 @@
 6. However badly I have behaved, I can still make peace.
 7. Her tail never lies.
 8. From any game that play can reach, I can get a treaty of turns on all three matters without breaking a treaty.
+9. Her trust in a signal falls only when I've done what `help` says it rules out.
 
 ## Other rules
 - A subtitle's situation is the day's matter, what's hidden, and the draft on the table. Hers depends on her mood too.
@@ -23,11 +23,11 @@
 - A pose counts only once it's shown, and you're told if you act after changing a visible part without showing it. She answers the latest one, but judges every gesture that she saw that day, once each.
 - A signing ends the day. Nobody goes first, no signal is judged, and it costs 3 goodwill.
 - A gesture starts as trusted 4 times in 6. A kept promise adds one to both numbers, and a bluff adds two to the second.
-- A gesture that keeps being followed by some other conduct comes to predict that conduct. A false blink or raised tail always warns her of a push, even if it was a hold that broke the treaty.
+- A gesture that keeps being followed by some other conduct comes to predict that conduct. A false blink or raised tail in her ledger always warns her of a push, even if it was a hold that broke the treaty.
 - She signs only if she trusts the blink more than at the start. The goodwill that she needs depends on the terms, the matter and her mood, and the respect on the terms alone. She says what's lacking.
 - A blink or a raised tail lasts for one showing, and a draft lapses unless the next pose assents to it.
 - If you blink, or propose terms that she refuses, she offers turns or her own precedence when she would sign them, unless cover hides a part that the offer needs. She never reopens a treaty herself.
-- Under a treaty of turns, hers comes first. On her turn the blink that sealed the treaty is judged again, and to hold or push voids the treaty.
+- Under a treaty of turns, hers comes first. On her turn the blink that sealed the treaty is judged again, and to hold or push voids the treaty and makes the blink false. A raised tail is false only after a push.
 - To yield on her turn, under her precedence or under turns, wins 1 goodwill, and 1 respect if that's below 4.
 - She is prickly on the day after a scuffle or a broken treaty.
 - The matters come up in rotation, but on even days a settled one makes room for an unsettled one.

@@ -33,9 +33,9 @@ your subtitle and the words of a treaty's reminder.
   leave the game in the same state. Only showing and acting change the game. A blink or a raised
   tail lasts for one showing.
 - **Trust.** When you act, her trust falls in each signal that she saw that day and that proved
-  false. Breaking a treaty, even without a push, proves your blink false, and a raised tail too if
-  she saw one that day. Trust falls at no other time. It's an exact fraction, so the percentage on
-  the screen may not show a very small fall.
+  false. Breaking a treaty, even without a push, proves your blink false. A raised tail is false
+  only if you push. Trust falls at no other time. It's an exact fraction, so the percentage on the
+  screen may not show a very small fall.
 - **Her reply.** She expects things of you by the same counts that her ledger shows. For a lone
   gesture that promises to yield, hold or push, the ledger's figure is exactly her odds on it. Each
   bluff, taken alone, worsens her odds on that gesture's promise, in any pose that has it. Where no
@@ -70,6 +70,7 @@ your subtitle and the words of a treaty's reminder.
 - That the rest of the screen agrees with the game: her pose, her forecast, the ledger, the verdicts,
   her reasons, the warning of an unshown pose and the epilogue, and that each morning prints the
   reminder. Most of the jokes have no test.
+- That her trust falls for just what `help` says that a signal rules out.
 - What each course is worth to her in each mood and on each errand, when her ears bluff, the goodwill
   and respect that she asks for, and which offer she prefers. The exact size of most changes in
   goodwill and respect has only a few examples.

@@ -40,6 +40,9 @@ pub fn help() -> List<Text> {
       blink    assents. It's signed when you both blink at the same terms.
     A blink or a raised tail lasts for one showing. Your ears still promise, so
     if she refuses a demand to go first, either they or your tail will have lied.
+    To hold or push on her turn breaks the treaty. Your blink sealed it, so
+    any breach makes the blink false, even if you didn't blink that day.
+    A raised tail is false only if you push.
 
     ASK: look, status (her trust, and your treaties), help, quit
     """.lines()

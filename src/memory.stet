@@ -71,8 +71,8 @@ pub spec fn Record.follows(self, earlier: Record, conduct: Conduct, is_bluff: Bo
   }
 }
 
-// Compares each of a day's signals with what the player then did. To break a treaty is to break the
-// peace, even without a push.
+// Compares each of a day's signals with what the player then did. The blink sealed the treaty, so
+// any breach makes it false, even without a push.
 pub fn Memory.judge(edit self, signals: Set<Gesture>, conduct: Conduct, is_breach: Bool) {
   claim every gesture: Gesture {
     if not signals.has(gesture) {
@@ -91,7 +91,7 @@ pub fn Memory.judge(edit self, signals: Set<Gesture>, conduct: Conduct, is_breac
   }
 
   for gesture in signals {
-    is_kept = gesture.is_kept_by(conduct) and not (is_breach and gesture.promise is :peace)
+    is_kept = gesture.is_kept_by(conduct) and not (is_breach and gesture is :blink)
     if is_kept { @note_kept(gesture) } else { @note_bluff(gesture, conduct) }
   }
 }

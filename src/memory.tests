@@ -48,11 +48,11 @@ test "her trust in a gesture is just how much she expects what it promises" (
   expect weights[Int(Conduct.push)] == trust.chances and weights.sum() == trust.out_of
 }
 
-test "a treaty that's broken without a push makes her expect less peace, and not more" {
+test "a treaty that's broken without a push makes her doubt the blink, but not a raised tail" {
   gesture = each(Gesture.up, :blink)
   var held = Memory(), pushed = Memory()
   held.judge(Set.of([gesture]), :hold, is_breach: true)
   pushed.judge(Set.of([gesture]), :push, is_breach: true)
-  expect held.expectations([gesture]) == [4, 4, 3]
+  expect held.expectations([gesture]) == if gesture is :blink { [4, 4, 3] } else { [5, 5, 1] }
   expect pushed.expectations([gesture]) == [4, 4, 3]
 }
