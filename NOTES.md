@@ -16,6 +16,7 @@
 7. Her tail never lies.
 8. From any game that play can reach, I can get a treaty of turns on all three matters without breaking a treaty.
 9. Her trust in a signal falls only when I've done what `help` says it rules out.
+10. A game that an earlier version saved still opens, and goes on from where it was, with her ledger as it was.
 
 ## Other rules
 - A subtitle's situation is the day's matter, what's hidden, and the draft on the table. Hers depends on her mood too.

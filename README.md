@@ -77,7 +77,8 @@ your subtitle and the words of a treaty's reminder.
 - That a patient player can make peace after any history, and win treaties of turns after a hundred
   days of lies.
 - That every move is saved, and that a saved game reads back, keeps its seed and the pose that she
-  last saw, survives a crash, and isn't overwritten by a second sitting.
+  last saw, survives a crash, and isn't overwritten by a second sitting. One game from an earlier
+  version is read too.
 
 ## What's checked at run time
 

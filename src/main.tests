@@ -229,3 +229,19 @@ test "any breach proves the blink false, but only a push proves a raised tail fa
       == CommandResult { stdout: told.utf8_lossy() }
   })
 }
+
+// An earlier version saved this in the middle of a day. It had judged a raised tail false after a
+// hold, which play can no longer do.
+const tail_false_without_a_push: [u8] = embed "../test/tail-false-without-a-push.json"
+
+test "an older game goes on from where it was, with the same ledger" with scenarios {
+  with_game(() => {
+    write_file("cats", tail_false_without_a_push)
+    resumed = run_command("cats", input: "status\ntail up\nshow\nhold\n").stdout
+    expect resumed.contains("=== Day 13: the hallway ===")
+    expect resumed.contains("Today she has already seen: tail up.")
+    expect resumed.contains("tail up        I won't push     0      1    50%")
+    expect resumed.contains("What she thinks you'll do: yield 36%, hold 36%, push 27%.")
+    expect resumed.contains("tail up: proved true. Her trust in it: 50% -> 55%")
+  })
+}
