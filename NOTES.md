@@ -29,7 +29,8 @@
 - A blink or a raised tail lasts for one showing, and a draft lapses unless the next pose assents to it.
 - If you blink, or propose terms that she refuses, she offers turns or her own precedence when she would sign them, unless cover hides a part that the offer needs. She never reopens a treaty herself.
 - Under a treaty of turns, hers comes first. On her turn the blink that sealed the treaty is judged again, and to hold or push voids the treaty and makes the blink false. A raised tail is false only after a push.
-- To yield on her turn, under her precedence or under turns, wins 1 goodwill, and 1 respect if that's below 4.
+- To yield on her turn, under her precedence or under turns, wins 1 goodwill, and 1 respect if that's below 4. A breach costs 5 goodwill, and holding on your own turn changes neither gauge.
+- Other days change goodwill and respect by these amounts, within 0 to 10. If you yield: +2 and 0 when she yields too, and otherwise +2 and -1. If you hold: no goodwill, and +2, +1 or -1 respect as she yields, holds or pushes. If you push: -1 and +2 when she yields, -2 and +2 when she holds, and -3 and +1 when she pushes too.
 - She is prickly on the day after a scuffle or a broken treaty.
 - The matters come up in rotation, but on even days a settled one makes room for an unsettled one.
 - A game that's taken up in the middle of a day goes on from the pose that she last saw. A gesture that was hidden or never shown isn't saved.

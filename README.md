@@ -72,8 +72,8 @@ your subtitle and the words of a treaty's reminder.
   reminder. Most of the jokes have no test.
 - That her trust falls for just what `help` says that a signal rules out.
 - What each course is worth to her in each mood and on each errand, when her ears bluff, the goodwill
-  and respect that she asks for, and which offer she prefers. The exact size of most changes in
-  goodwill and respect has only a few examples.
+  and respect that she asks for, and which offer she prefers.
+- The exact size of the other changes in goodwill and respect, for every ending and from any levels.
 - That a patient player can make peace after any history, and win treaties of turns after a hundred
   days of lies.
 - That every move is saved, and that a saved game reads back, keeps its seed and the pose that she

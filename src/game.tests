@@ -129,6 +129,36 @@ test "a treaty can be replaced by assent" {
   expect game.terms_on(:hallway) == :turns
 }
 
+// What NOTES.md says that each ending does to goodwill and to respect, given the respect before it.
+table expected_shift(outcome: Outcome, respect: Int) -> (Int, Int) {
+  :courtesies      | _     => (2, 0)
+  :you_gave_way    | _     => (2, -1)
+  :she_gave_way    | _     => (0, 2)
+  :vigil           | _     => (0, 1)
+  :she_shoved      | _     => (0, -1)
+  :you_swept_by    | _     => (-1, 2)
+  :you_shoved      | _     => (-2, 2)
+  :scuffle         | _     => (-3, 1)
+  :signing         | _     => (-3, 0)
+  :you_kept_treaty | 0..=3 => (1, 1)
+  :you_kept_treaty | _     => (1, 0)
+  :she_kept_treaty | _     => (0, 0)
+  :breach          | _     => (-5, 0)
+}
+
+test "each ending moves both gauges by its own amounts, from any levels" {
+  outcome = each(Outcome.all)
+  for goodwill in 0..=10 {
+    for respect in 0..=10 {
+      var game = Game { seed: 1, relations: Relations { goodwill, respect } }
+      game.end_day(outcome)
+      (more_goodwill, more_respect) = expected_shift(outcome, respect)
+      expect game.relations.goodwill == (goodwill + more_goodwill).clamp(0, 10)
+      expect game.relations.respect == (respect + more_respect).clamp(0, 10)
+    }
+  }
+}
+
 type Move = show(List<Gesture>) | act(Conduct)
 
 fn Game.play(edit self, moves: [Move]) {

@@ -245,3 +245,15 @@ test "an older game goes on from where it was, with the same ledger" with scenar
     expect resumed.contains("tail up: proved true. Her trust in it: 50% -> 55%")
   })
 }
+
+const both_hold: [u8] = embed "../test/both-hold.txt"
+const she_pushes_through: [u8] = embed "../test/she-pushes-through.txt"
+
+test "holding wins 1 respect if she holds too, and loses 1 if she pushes through" with scenarios {
+  with_game(() => {
+    expect run_command("--seed 3", input: "hold\nhold\n")
+      == CommandResult { stdout: both_hold.utf8_lossy() }
+    expect run_command("--seed 7", input: "hold\nhold\nhold\n")
+      == CommandResult { stdout: she_pushes_through.utf8_lossy() }
+  })
+}

@@ -1,0 +1,31 @@
+AFTER YOU, SAID THE CAT
+
+The hallway is one cat wide. Every day you meet the Duchess in it. Win her
+over to treaties on the hallway, the radiator and the bowl.
+
+Set a part, such as `ears flat` or `tail low`, and read your subtitle. Then
+`show` her the pose, and `yield`, `hold` or `push`. For the rest, `help`.
+
+=== Day 1: the hallway ===
+The Duchess is on her official patrol of the hallway. She is brisk, and has
+a great deal of nothing to get through.
+You hold. She discovers an urgent need to wash, and you stroll by.
+  Goodwill 3/10, respect 4/10 (+2)
+
+=== Day 2: the radiator ===
+The Duchess is racing for the radiator, with snow on her paws. She is
+gracious, having been told that she is beautiful. A coat hangs low between
+you: neither can see the other's ears.
+You hold. She withdraws to admire the baseboard, and you go first.
+  Goodwill 3/10, respect 6/10 (+2)
+
+=== Day 3: the bowl ===
+The Duchess is flying to the bowl, having heard the can opener. She is
+brisk, and has a great deal of nothing to get through.
+You hold. She pushes through, and you are filed against the wall.
+  Goodwill 3/10, respect 5/10 (-1)
+
+=== Day 4: the hallway ===
+The Duchess is in hot pursuit of a moth, down the hallway. She is gracious,
+having been told that she is beautiful. A coat hangs low between you:
+neither can see the other's ears.
