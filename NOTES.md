@@ -32,6 +32,7 @@
 - To yield on her turn, under her precedence or under turns, wins 1 goodwill, and 1 respect if that's below 4. A breach costs 5 goodwill, and holding on your own turn changes neither gauge.
 - Other days change goodwill and respect by these amounts, within 0 to 10. If you yield: +2 and 0 when she yields too, and otherwise +2 and -1. If you hold: no goodwill, and +2, +1 or -1 respect as she yields, holds or pushes. If you push: -1 and +2 when she yields, -2 and +2 when she holds, and -3 and +1 when she pushes too.
 - She is prickly on the day after a scuffle or a broken treaty.
+- The epilogue calls you the Sun Cat if you go first in all three matters, and the Doormat if she does. Short of that, you are a Great Power if you go first in more matters than she does, and a Junior Partner in the opposite case. A tie is a Concert of Equals.
 - The matters come up in rotation, but on even days a settled one makes room for an unsettled one.
 - A game that's taken up in the middle of a day goes on from the pose that she last saw. A gesture that was hidden or never shown isn't saved.
 - A saved game keeps its own seed, whatever `--seed` says. A file that isn't a whole saved game, or that something else changes during play, is left alone, and the program exits with 1.

@@ -257,3 +257,20 @@ test "holding wins 1 respect if she holds too, and loses 1 if she pushes through
       == CommandResult { stdout: she_pushes_through.utf8_lossy() }
   })
 }
+
+const great_power: [u8] = embed "../test/great-power.txt"
+
+test "high respect stays as it is, and precedence on one matter makes a Great Power"
+    with scenarios {
+  saved = saved_at_peace(9, 8, [
+    ("hallway", "turns", "her"),
+    ("radiator", "turns", "her"),
+    ("bowl", "turns", "her"),
+  ])
+
+  with_game(() => {
+    write_file("cats", saved)
+    expect run_command("cats", input: "yield\nyield\nears flat\ntail up\nslow blink\nshow\n")
+      == CommandResult { stdout: great_power.utf8_lossy() }
+  })
+}

@@ -112,3 +112,16 @@ test "the third treaty earns an epilogue that suits the terms, and play goes on"
   var at_peace = summit_at(clear_day, Matter.all.map(matter => (matter, Treaty(:turns))))
   expect not unwrapped(end_of_day(edit at_peace, [], :yield)).contains("PEACE")
 }
+
+test "the epilogue's title says who goes first in more matters, for every set of terms" {
+  terms = [each(Terms.all), each(Terms.all), each(Terms.all)]
+  yours = terms.count(signed => signed is :you_first)
+  hers = terms.count(signed => signed is :she_first)
+  game = summit_at(clear_day, Matter.all.map(matter => (matter, Treaty(terms[Int(matter)]))))
+  told = unwrapped(treaty_narration.epilogue(game))
+  expect told.contains("the Sun Cat") == (yours == 3)
+  expect told.contains("a Great Power") == (hers < yours < 3)
+  expect told.contains("a Concert of Equals") == (yours == hers)
+  expect told.contains("a Junior Partner") == (yours < hers < 3)
+  expect told.contains("the Doormat") == (hers == 3)
+}
