@@ -1,10 +1,7 @@
 # Notes
 
 ## Open questions
-- Should "daily" follow the calendar? We assume not: a day is one meeting, and the next follows at once.
-- Should the game end? We assume not: the third treaty earns an epilogue, and the cats go on meeting.
-- Should her tail bind her for the whole day, as your signals bind you? We assume not: it tells what she will do if you act next. She may raise it with an offer, and push after all if your next pose lets the offer lapse.
-- Should the epilogue be told only once? We assume not: it's told again, on the new terms and with the new count of days, whenever a treaty is signed and all three then stand.
+- Should the Sun Cat's epilogue still invite you to "improve its terms"? You already go first in all three matters, so there are no better ones. We assume that its words stay.
 
 ## Rules that must always hold
 1. The same pose in the same situation always has the same subtitle.
@@ -13,12 +10,14 @@
 4. A treaty exists only after we have both signaled assent to the same terms.
 5. She never breaks a treaty. It stands until I break it, or we both agree to a new one.
 6. However badly I have behaved, I can still make peace.
-7. Her tail never lies.
+7. Her tail never lies. It tells what she will do if I act next, and binds her no longer than that.
 8. From any game that play can reach, I can get a treaty of turns on all three matters without breaking a treaty.
 9. Her trust in a signal falls only when I've done what `help` says it rules out.
 10. A game that an earlier version saved still opens, and goes on from where it was, with her ledger as it was.
 
 ## Other rules
+- A day is one meeting, and the next follows at once.
+- Play goes on after the epilogue. It's told again, on the new terms and with the new count of days, whenever a treaty is signed and all three then stand.
 - A subtitle's situation is the day's matter, what's hidden, and the draft on the table. Hers depends on her mood too.
 - Cover hides the same part of both cats, and never comes on two days in a row. A hidden gesture is subtitled as an aside.
 - A pose counts only once it's shown, and you're told if you act after changing a visible part without showing it. She answers the latest one, but judges every gesture that she saw that day, once each.

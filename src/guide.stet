@@ -32,7 +32,8 @@ pub fn help() -> List<Text> {
                But keeping a treaty on her turn wins 1 respect, if that's below 4.
       hold     Stand fast, and go first if she yields, which wins respect.
       push     Go first, unless she pushes too. It wins respect, at a price.
-    Her ears may bluff, but her tail never lies.
+    Her ears may bluff, but her tail never lies. It tells what she will do
+    if you act next, and binds her no longer than that.
 
     TREATIES need her goodwill, her respect, and her trust in your blink.
       tail up  proposes that you take turns on today's matter. With ears flat
@@ -97,4 +98,8 @@ test "the help and the ledger say what each gesture really promises" {
   )
 }
 
-expect help().join(" ").contains("keeping a treaty on her turn wins 1 respect, if that's below 4.")
+test "the help says what keeping a treaty wins, and how long her tail binds her" {
+  told = help().join(" ")
+  expect told.contains("keeping a treaty on her turn wins 1 respect, if that's below 4.")
+  expect told.contains("what she will do if you act next, and binds her no longer than that.")
+}
