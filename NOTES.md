@@ -1,7 +1,7 @@
 # Notes
 
 ## Open questions
-- Should the Sun Cat's epilogue still invite you to "improve its terms"? You already go first in all three matters, so there are no better ones. We assume that its words stay.
+None.
 
 ## Rules that must always hold
 1. The same pose in the same situation always has the same subtitle.
@@ -14,20 +14,31 @@
 8. From any game that play can reach, I can get a treaty of turns on all three matters without breaking a treaty.
 9. Her trust in a signal falls only when I've done what `help` says it rules out.
 10. A game that an earlier version saved still opens, and goes on from where it was, with her ledger as it was.
+11. A bargain's halves begin together and end together. Neither cat ever keeps one half without the other.
+12. A bargain exists only if we both assented to just those two matters, that way round. My blink at a bargain never signs anything else.
+13. However bad my word is, true signals can make it good again.
 
 ## Other rules
 - A day is one meeting, and the next follows at once.
-- Play goes on after the epilogue. It's told again, on the new terms and with the new count of days, whenever a treaty is signed and all three then stand.
-- A subtitle's situation is the day's matter, what's hidden, and the draft on the table. Hers depends on her mood too.
+- Play goes on after the epilogue. It's told again, on the new terms and with the new count of days, whenever a treaty is signed and all three then stand. It invites everyone but the Sun Cat to improve the terms.
+- A subtitle's situation is the day's matter, what's hidden, and the draft on the table. Hers depends on her mood too, and on whether she is assenting to a bargain.
 - Cover hides the same part of both cats, and never comes on two days in a row. A hidden gesture is subtitled as an aside.
 - A pose counts only once it's shown, and you're told if you act after changing a visible part without showing it. She answers the latest one, but judges every gesture that she saw that day, once each.
 - A signing ends the day. Nobody goes first, no signal is judged, and it costs 3 goodwill.
 - A gesture starts as trusted 4 times in 6. A kept promise adds one to both numbers, and a bluff adds two to the second.
 - A gesture that keeps being followed by some other conduct comes to predict that conduct. A false blink or raised tail in her ledger always warns her of a push, even if it was a hold that broke the treaty.
 - She signs only if she trusts the blink more than at the start. The goodwill that she needs depends on the terms, the matter and her mood, and the respect on the terms alone. She says what's lacking.
-- A blink or a raised tail lasts for one showing, and a draft lapses unless the next pose assents to it.
+- A blink, a raised tail or a paw lasts for one showing, and a draft lapses unless the next pose assents to it. A blink with a raised tail assents to that pose's own proposal, and not to the draft.
 - If you blink, or propose terms that she refuses, she offers turns or her own precedence when she would sign them, unless cover hides a part that the offer needs. She never reopens a treaty herself.
 - Under a treaty of turns, hers comes first. On her turn the blink that sealed the treaty is judged again, and to hold or push voids the treaty and makes the blink false. A raised tail is false only after a push.
+- The paw points at a matter. It promises nothing, and is never judged, hidden or drawn.
+- With tail up, a paw at another matter than today's proposes a bargain on both. With ears flat, today's matter is yours and the other hers, and with ears aside it's the reverse. She has to see that tail and those ears. In any other pose the paw changes nothing for her, and your subtitle merely draws attention to the matter, last but before any aside.
+- Your word is trust, worked out as for one gesture, from the totals of her whole ledger. It's the ledger's last row in `status`, and only bargains need it.
+- She declines a bargain for the first of these that applies: the glare hides the blinks; either half's terms are already in force; she doesn't trust your blink; your word isn't above two thirds; goodwill is short; respect is below 4. She then makes her usual offer on today's matter, if she has one. She never proposes a bargain.
+- A bargain needs goodwill 5, plus the rank of your matter, minus the rank of hers, and her mood counts as usual. She ranks the hallway 0, the radiator 1 and the bowl 2.
+- A bargain is drafted, lapses, is signed and is saved like any treaty, and replaces any treaties on its two matters. Each half works as that cat's precedence does. The morning, `status` and the epilogue say what it's in exchange for.
+- A bargain is one treaty, so its signing and its breach each cost what any other's does, once. A breach ends all of it, and so does signing anything new on either matter. If that leaves its other matter without a treaty, the evening says so before the verdicts.
+- She declines a single treaty on the terms that a bargain's half already gives, since you already have them.
 - To yield on her turn, under her precedence or under turns, wins 1 goodwill, and 1 respect if that's below 4. A breach costs 5 goodwill, and holding on your own turn changes neither gauge.
 - Other days change goodwill and respect by these amounts, within 0 to 10. If you yield: +2 and 0 when she yields too, and otherwise +2 and -1. If you hold: no goodwill, and +2, +1 or -1 respect as she yields, holds or pushes. If you push: -1 and +2 when she yields, -2 and +2 when she holds, and -3 and +1 when she pushes too.
 - She is prickly on the day after a scuffle or a broken treaty.
