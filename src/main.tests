@@ -274,3 +274,25 @@ test "high respect stays as it is, and precedence on one matter makes a Great Po
       == CommandResult { stdout: great_power.utf8_lossy() }
   })
 }
+
+// Plays these lines in a saved game that has the given parts, and three true blinks on record.
+fn resume(parts: Str, input: Str) -> CommandResult {
+  ledger = `"memory":{"records":[["blink",{"kept":3}]]}`
+  write_file("cats", saved_with("\{{ledger},{parts}}"))
+  run_command("cats", input: input)
+}
+
+const sun_cat: [u8] = embed "../test/sun-cat.txt"
+
+test "the Sun Cat isn't invited to improve the terms" with scenarios {
+  parts = """
+    "seed":6,"day":24,"today":\{"errand":"breakfast","mood":"gracious","cover":"nothing"},
+    "relations":\{"goodwill":9,"respect":8},"score":\{"you":12,"her":6},
+    "treaties":[["hallway",\{"terms":"you_first","entitled":"you"}],
+      ["radiator",\{"terms":"you_first","entitled":"you"}]]
+    """
+  with_game(() => {
+    expect resume(parts, "ears flat\ntail up\nslow blink\nshow\n")
+      == CommandResult { stdout: sun_cat.utf8_lossy() }
+  })
+}

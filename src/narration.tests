@@ -124,4 +124,6 @@ test "the epilogue's title says who goes first in more matters, for every set of
   expect told.contains("a Concert of Equals") == (yours == hers)
   expect told.contains("a Junior Partner") == (yours < hers < 3)
   expect told.contains("the Doormat") == (hers == 3)
+  expect told.ends_with("You may stay, to keep the peace, or quit.") == (yours == 3)
+  expect told.ends_with("to keep the peace or improve its terms, or quit.") == (yours < 3)
 }

@@ -76,11 +76,11 @@ pub fn treaty_list(game: Game) -> List<Text> {
 pub fn epilogue(game: Game) -> List<Text> {
   advantage = Matter.all.count(matter => game.terms_on(matter) == :you_first)
     - Matter.all.count(matter => game.terms_on(matter) == :she_first)
+  can_improve = advantage < Matter.all.size
+  purpose = if can_improve { "keep the peace or improve its terms" } else { "keep the peace" }
   ["", "*** PEACE IN OUR HALLWAY, after {(game.day - 1).with_noun("day", "days")} ***"]
     + treaty_list(game)
-    + paragraph(
-      "{judgment(advantage)} You may stay, to keep the peace or improve its terms, or quit."
-    )
+    + paragraph("{judgment(advantage)} You may stay, to {purpose}, or quit.")
 }
 
 table judgment(advantage: Int) -> Str {
