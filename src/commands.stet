@@ -1,11 +1,15 @@
 // Reads one line of the player's input.
+import ./hallway { Matter }
 import ./pose { Conduct, Gesture, Part }
 
 pub type Command =
   | set(Gesture)
   | relax(Part)
+  | point(Matter)
+  | relax_paw
   | relax_all
   | list_gestures(Part)
+  | list_matters
   | show
   | act(Conduct)
   | look
@@ -27,6 +31,13 @@ pub fn parse(line: Str) -> Command? {
     ["help"] | ["?"] => :help
     ["quit"] => :quit
     ["slow", "blink"] => :set(:blink)
+    ["relax", "paw"] | ["paw", "relaxed"] => :relax_paw
+    ["paw"] => :list_matters
+    ["paw", word] => if Matter.from_name(word) is some(matter) {
+      :point(matter)
+    } else {
+      :list_matters
+    }
     [word] => if Part.from_name(word) is some(part) {
       :list_gestures(part)
     } else {
@@ -59,3 +70,6 @@ expect parse("whiskers flat") is none
 expect parse("ears flat please") is none
 expect parse("After you") == :act(:yield)
 expect Conduct.all.all(conduct => parse(conduct.name) == :act(conduct))
+expect Matter.all.all(matter => parse("paw {matter.name}") == :point(matter))
+expect parse("relax paw") == :relax_paw and parse("paw relaxed") == :relax_paw
+expect parse("paw") == :list_matters and parse("paw flat") == :list_matters

@@ -1,5 +1,6 @@
 // The pages that the player can ask for: the rules, the gestures, and her ledger.
 import ./game { Game }
+import ./hallway { Matter }
 import ./outcome { Relations, max_level }
 import ./pose { Gesture, Part, Promise }
 import ./treaty_narration
@@ -24,6 +25,7 @@ pub fn help() -> List<Text> {
                ears aside   ears forward    ears flat
                tail low     tail wrapped    tail lashing   tail up
                eyes away    eyes narrowed   eyes staring   blink
+      paw      points at a matter, as in `paw bowl`, and promises nothing
       relax    relaxes every part, or just one, as in `relax tail`
       show     shows her the pose, as often as you like
 
@@ -39,8 +41,9 @@ pub fn help() -> List<Text> {
       tail up  proposes that you take turns on today's matter. With ears flat
                you go first, and with ears aside she does.
       blink    assents. It's signed when you both blink at the same terms.
-    A blink or a raised tail lasts for one showing. Your ears still promise, so
-    if she refuses a demand to go first, either they or your tail will have lied.
+    A blink, a raised tail or a paw lasts for one showing. Your ears still
+    promise, so if she refuses a demand to go first, either they or your tail
+    will have lied.
     To hold or push on her turn breaks the treaty. Your blink sealed it, so
     any breach makes the blink false, even if you didn't blink that day.
     A raised tail is false only if you push.
@@ -55,6 +58,12 @@ pub fn gestures_of(part: Part) -> List<Text> {
   ["With your {part.name}, you can say:"]
     + choices.map(gesture => "  {gesture.label().pad_end(15)}{meaning(gesture.promise)}")
     + ["  {"{part.name} relaxed".pad_end(15)}nothing"]
+}
+
+pub fn matters() -> List<Text> {
+  ["With your paw, you can point at:"]
+    + Matter.all.map(matter => "  {"paw {matter.name}".pad_end(15)}the {matter.name}")
+    + ["  {"paw relaxed".pad_end(15)}nothing"]
 }
 
 table meaning(promise: Promise) -> Str {

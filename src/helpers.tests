@@ -11,7 +11,7 @@ pub fn pose_of(gestures: [Gesture]) -> Pose {
   pose
 }
 
-// Every pose that the player can strike.
+// Every pose that the player can strike without the paw.
 pub fn all_poses() -> List<Pose> {
   var poses: List<Pose> = [Pose {}]
   for gesture in Gesture.all {
@@ -24,6 +24,10 @@ pub fn all_poses() -> List<Pose> {
 }
 
 expect all_poses().size == 4 * 5 * 5
+
+pub fn all_poses_and_paws() -> List<Pose> {
+  all_poses().flat_map(pose => [pose] + Matter.all.map(paw => Pose { ..pose, paw }))
+}
 
 // A meeting at which she is ready for any terms. It's read as a saved game, since no other module
 // can put a Game together.

@@ -296,3 +296,19 @@ test "the Sun Cat isn't invited to improve the terms" with scenarios {
       == CommandResult { stdout: sun_cat.utf8_lossy() }
   })
 }
+
+const idle_paw: [u8] = embed "../test/idle-paw.txt"
+
+test "a paw merely draws attention when it's alone, under the coat or at today's matter"
+    with scenarios {
+  parts = """
+    "seed":9,"day":8,"today":\{"errand":"nap","mood":"drowsy","cover":"coat"},
+    "relations":\{"goodwill":7,"respect":4},"score":\{"you":2,"her":3}
+    """
+  input = "paw bowl\nshow\npaw radiator\nrelax paw\n"
+    + "ears flat\ntail up\npaw bowl\nslow blink\nshow\n"
+    + "ears flat\ntail up\npaw bowl\nyield\n"
+  with_game(() => {
+    expect resume(parts, input) == CommandResult { stdout: idle_paw.utf8_lossy() }
+  })
+}

@@ -66,7 +66,10 @@ pub fn her_reply(game: Game, exchange: Exchange) -> List<Text> {
 }
 
 fn forecast(game: Game, sight: Sight) -> Text {
-  if sight.pose == Pose {} { return "She sees no signal, and has no idea what you'll do." }
+  if sight.pose.gestures().is_empty() {
+    return "She sees no signal, and has no idea what you'll do."
+  }
+
   total = Conduct.all.sum(conduct => game.memory.expectation(sight, conduct))
   odds = Conduct.all.map(conduct => {
     "{conduct.name} {100 * game.memory.expectation(sight, conduct) / total}%"

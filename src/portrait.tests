@@ -1,4 +1,5 @@
 import ./helpers { all_poses, pose_of }
+import ./pose { Pose }
 
 test "every pose looks different, and fills the same frame" {
   figures = all_poses().map(pose => figure(Sight(pose, :nothing), :nothing))
@@ -14,4 +15,9 @@ test "the basket hides both tails" {
     `    ###( O.O )      ( o.o )###`,
     `    ###(_m_m_)      (_m_m_)###`,
   ]
+}
+
+test "the paw isn't drawn" {
+  pointing = Sight(Pose { paw: each(:hallway, :radiator, :bowl) }, :nothing)
+  expect figure(pointing, :nothing) == figure(Sight(Pose {}, :nothing), :nothing)
 }

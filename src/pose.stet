@@ -1,4 +1,5 @@
 // What a cat can do with its body, and what each gesture promises.
+import ./hallway { Matter }
 
 pub type Part = ears | tail | eyes
 
@@ -33,9 +34,14 @@ pub fn Gesture.label(self) -> Text {
   if self is :blink { "slow blink" } else { "{@part.name} {@name}" }
 }
 
-// A part that's none is relaxed, and says nothing.
-pub data Pose { ears: Gesture? = none, tail: Gesture? = none, eyes: Gesture? = none }
-  where suits(ears, :ears) and suits(tail, :tail) and suits(eyes, :eyes)
+// A part that's none is relaxed, and says nothing. The paw only points. It's neither a Part nor a
+// Gesture, so it can't be hidden or judged.
+pub data Pose {
+  ears: Gesture? = none,
+  tail: Gesture? = none,
+  eyes: Gesture? = none,
+  paw: Matter? = none,
+} where suits(ears, :ears) and suits(tail, :tail) and suits(eyes, :eyes)
 
 fn suits(gesture: Gesture?, part: Part) -> Bool { gesture is none or gesture?.part == part }
 
@@ -62,12 +68,13 @@ fn Pose.put(edit self, part: Part, gesture: Gesture?) {
 }
 
 // A blink or a raised tail lasts for one showing, so that a leftover blink can't assent to her next
-// offer, and a leftover proposal can't get in the way of accepting it.
+// offer, and a leftover proposal can't get in the way of accepting it. So does the paw.
 pub fn Pose.once_shown(self) -> Pose {
   Pose {
     ears: @ears,
     tail: if @tail == :up { none } else { @tail },
     eyes: if @eyes == :blink { none } else { @eyes },
+    paw: none,
   }
 }
 
@@ -77,7 +84,10 @@ pub fn Pose.threatens(self) -> Bool {
   @gestures().any(gesture => gesture.promise == :conduct(:push))
 }
 
-pub fn Pose.label(self) -> Text { Part.all.map(part => @part_label(part)).join(", ") }
+pub fn Pose.label(self) -> Text {
+  parts = Part.all.map(part => @part_label(part)).join(", ")
+  if @paw is some(matter) { "{parts}, paw at the {matter.name}" } else { parts }
+}
 
 pub fn Pose.part_label(self, part: Part) -> Text { @at(part)?.label() else "{part.name} relaxed" }
 

@@ -10,6 +10,7 @@ pub fn hidden_part_is_ignored(game: Game, one: Pose, other: Pose) -> ProofOnly<B
     game.today.cover.hides == part or one.at(part) == other.at(part)
   }
 
+  proved require one.paw == other.paw
   claim result
 
   var first = copy game, second = copy game

@@ -50,8 +50,15 @@ fn Session.obey(edit self, command: Command) -> List<Text> {
     }
   }
 
+  // The paw points where it was asked to, until it's relaxed or the player moves.
+  claim match command {
+    :point(matter) => @pose.paw == matter
+    :relax_paw | :relax_all | :show | :act(_) => @pose.paw is none
+    else => @pose.paw == (old @pose).paw
+  }
+
   // A change of pose is answered with the new pose's subtitle.
-  claim if command is :set(_) | :relax(_) | :relax_all {
+  claim if command is :set(_) | :relax(_) | :point(_) | :relax_paw | :relax_all {
     result == narration.your_pose(@game, @pose)
   }
 
@@ -77,8 +84,11 @@ fn Session.obey(edit self, command: Command) -> List<Text> {
   match command {
     :set(gesture) => @pose.set(gesture)
     :relax(part) => @pose.relax(part)
+    :point(matter) => @pose.paw = matter
+    :relax_paw => @pose.paw = none
     :relax_all => @pose = Pose {}
     :list_gestures(part) => return guide.gestures_of(part)
+    :list_matters => return guide.matters()
     :show => return @show()
     :act(conduct) => return @act(conduct)
     :look => return narration.morning(@game) + narration.your_pose(@game, @pose)

@@ -64,7 +64,8 @@ test "asking changes nothing" {
   var sitting = Session(Game(1))
   _ = sitting.play(["ears flat", "show"])
   before = sitting
-  expect not sitting.play([each("look", "status", "help", "tail", "ears up", "meow")]).is_empty()
+  expect not sitting.play([each("look", "status", "help", "tail", "ears up", "paw", "meow")])
+    .is_empty()
   expect sitting == before
 }
 
@@ -207,6 +208,25 @@ test "relaxing one part leaves the others" {
     .starts_with("You: ears flat, tail relaxed, eyes away")
 }
 
+test "the paw is lowered by relaxing it or by a showing, and not by relaxing another part" {
+  var sitting = at_summit(each(Cover.all))
+  expect sitting.read(["flat", "paw bowl", "relax tail"])
+    .starts_with("You: ears flat, tail relaxed, eyes relaxed, paw at the bowl")
+  expect not sitting.read([each("relax paw", "paw relaxed", "relax", "show"), "look"])
+    .contains("paw")
+}
+
+test "the paw's choices are listed for the word alone, or with one that's unknown" {
+  var sitting = at_summit()
+  expect sitting.respond(each("paw", "paw sofa")) == [
+    "With your paw, you can point at:",
+    "  paw hallway    the hallway",
+    "  paw radiator   the radiator",
+    "  paw bowl       the bowl",
+    "  paw relaxed    nothing",
+  ]
+}
+
 test "the warning of an unshown pose comes exactly when she hasn't seen what's visible" {
   var shown = at_summit(:basket)
   _ = shown.play(["flat", "show"])
@@ -233,8 +253,9 @@ test "acting warns exactly when a visible part has changed since the last move" 
   var sitting = at_summit(each(Cover.all)), after_move = Pose {}
   for command in commands {
     hidden = sitting.game.today.cover.hides
-    has_changed =
-      Part.all.any(part => part != hidden and sitting.pose.at(part) != after_move.at(part))
+    has_changed = Part.all.any(
+      part => part != hidden and sitting.pose.at(part) != after_move.at(part)
+    ) or sitting.pose.paw is not none
     is_warned = unwrapped(sitting.obey(command)).contains("You didn't show her")
     expect is_warned == (command is :act(_) and has_changed)
     if command is :show | :act(_) { after_move = sitting.pose }

@@ -21,6 +21,8 @@ pub fn Sight.new(pose: Pose, cover: Cover) -> Sight {
     result.pose.at(part) == if cover.hides == part { none } else { pose.at(part) }
   }
 
+  claim result.pose.paw == pose.paw
+
   var visible = copy pose
   if cover.hides is some(part) { visible.relax(part) }
   Sight { pose: visible }
@@ -32,4 +34,5 @@ test "each cover hides its own part, and no other" {
   expect Sight(pose, :coat).pose == Pose { tail: :low, eyes: :blink }
   expect Sight(pose, :basket).pose == Pose { ears: :flat, eyes: :blink }
   expect Sight(pose, :glare).pose == Pose { ears: :flat, tail: :low }
+  expect Sight(Pose { paw: :bowl }, each(Cover.all)).pose.paw == :bowl
 }

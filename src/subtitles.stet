@@ -33,7 +33,12 @@ fn statement(sight: Sight, situation: Situation) -> Text {
     sentences.push(if pose.threatens() { phrasebook.awkward_goodwill } else { phrasebook.goodwill })
   }
 
-  if sentences.is_empty() { phrasebook.no_comment } else { sentences.join(" ") }
+  if sentences.is_empty() { sentences.push(phrasebook.no_comment) }
+  if pose.paw is some(matter) {
+    sentences.push("I merely draw attention to the {matter.name}.")
+  }
+
+  sentences.join(" ")
 }
 
 // What the pose says about the cat's conduct, with each gesture answering the one before it.

@@ -1,4 +1,4 @@
-import ./helpers { all_poses, explains_only_what_it_said, pose_of }
+import ./helpers { all_poses, all_poses_and_paws, explains_only_what_it_said, pose_of }
 import ./pose { Gesture }
 
 fn about(matter: Matter, cover: Cover = :nothing, draft: Terms? = none) -> Situation {
@@ -31,7 +31,7 @@ test "every part counts, so no two poses share a subtitle" {
     draft: each(none, :she_first, :turns, :you_first),
   }
 
-  poses = all_poses()
+  poses = all_poses_and_paws()
   expect Set.of(poses.map(pose => subtitle(pose, situation))).size == poses.size
 }
 
