@@ -1,6 +1,7 @@
 // The pages that the player can ask for: the rules, the gestures, and her ledger.
 import ./game { Game }
 import ./hallway { Matter }
+import ./memory { Record }
 import ./outcome { Relations, max_level }
 import ./pose { Gesture, Part, Promise }
 import ./treaty_narration
@@ -76,8 +77,10 @@ table meaning(promise: Promise) -> Str {
 pub fn status(game: Game) -> List<Text> {
   Relations { goodwill, respect } = game.relations
   ["Her ledger:      promises      true  false  trust"]
-    + Gesture.all.map(gesture => ledger_row(game, gesture))
-    + ["Treaties:"]
+    + Gesture.all.map(
+      gesture => ledger_row(gesture.label(), meaning(gesture.promise), game.memory.record(gesture))
+    )
+    + [ledger_row("your word", "all of these", game.memory.totals()), "Treaties:"]
     + treaty_narration.treaty_list(game)
     + [
       "Goodwill {goodwill}/{max_level}, respect {respect}/{max_level}.",
@@ -85,9 +88,8 @@ pub fn status(game: Game) -> List<Text> {
     ]
 }
 
-fn ledger_row(game: Game, gesture: Gesture) -> Text {
-  record = game.memory.record(gesture)
-  "  {gesture.label().pad_end(15)}{meaning(gesture.promise).pad_end(12)}"
+fn ledger_row(label: Str, promise: Str, record: Record) -> Text {
+  "  {label.pad_end(15)}{promise.pad_end(12)}"
     + "{record.kept}".pad_start(6)
     + "{record.bluff_count()}".pad_start(7)
     + "{record.trust().percent()}%".pad_start(7)

@@ -52,6 +52,24 @@ pub fn Memory.record(self, gesture: Gesture) -> Record { @records.get(gesture) e
 
 pub fn Memory.trust(self, gesture: Gesture) -> Trust { @record(gesture).trust() }
 
+// The totals of her whole ledger.
+pub fn Memory.totals(self) -> Record {
+  claim result.kept == Gesture.all.sum(gesture => @record(gesture).kept)
+  claim result.bluff_count() == Gesture.all.sum(gesture => @record(gesture).bluff_count())
+
+  var totals = Record {}
+  for gesture in Gesture.all {
+    record = @record(gesture)
+    totals.kept += record.kept
+    for at, count in record.bluffs { totals.bluffs[at] += count }
+  }
+
+  totals
+}
+
+// The player's word is her trust in all of their signals, as if those were one gesture.
+pub fn Memory.word(self) -> Trust { @totals().trust() }
+
 // When a signal proves false. This is written out apart from the gestures' table, to check it.
 pub spec fn is_false(gesture: Gesture, conduct: Conduct, is_breach: Bool) -> Bool {
   match gesture {

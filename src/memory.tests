@@ -56,3 +56,13 @@ test "a treaty that's broken without a push makes her doubt the blink, but not a
   expect held.expectations([gesture]) == if gesture is :blink { [4, 4, 3] } else { [5, 5, 1] }
   expect pushed.expectations([gesture]) == [4, 4, 3]
 }
+
+test "the player's word counts every gesture's entries, as if they were one gesture's" {
+  var memory = Memory()
+  expect memory.word() == Trust { chances: 4, out_of: 6 }
+  for gesture in Gesture.all { memory.note_kept(gesture) }
+  memory.note_bluff(:flat, :yield)
+  memory.note_bluff(:staring, :hold)
+  memory.note_bluff(:blink, :push)
+  expect memory.word() == Trust { chances: 4 + 11, out_of: 6 + 11 + 2 * 3 }
+}

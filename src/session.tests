@@ -60,6 +60,12 @@ test "the ledger shows a bluff" {
     .contains("  ears flat      I'll push        0      1    50%")
 }
 
+test "the ledger's last row is the player's word" {
+  var sitting = Session(Game(1))
+  expect sitting.play(["ears flat", "tail wrapped", "blink", "show", "hold", "status"])
+    .contains("  your word      all of these     2      1    60%\nTreaties:")
+}
+
 test "asking changes nothing" {
   var sitting = Session(Game(1))
   _ = sitting.play(["ears flat", "show"])
