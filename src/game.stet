@@ -8,7 +8,7 @@ import ./pose { Conduct, Gesture, Part, Pose }
 import ./rival
 import ./scene { Day, Past, Scene, Seed }
 import ./sight { Sight }
-import ./treaty { Exchange, Terms, Treaty }
+import ./treaty { Bargain, Exchange, Terms, Treaty }
 
 // Today's exchange of signals. She answers the latest pose, but holds the player to them all.
 pub data Talks {
@@ -31,8 +31,14 @@ pub type Game {
   pub readonly memory: Memory = Memory(),
   pub readonly relations: Relations = Relations {},
   pub readonly treaties: Map<Matter, Treaty> = Map(),
+  pub readonly bargain: Bargain? = none,  // With three matters, there's only room for one.
   pub readonly score: Score = Score {},
 }
+  // Both halves of a bargain are among the treaties, each as that cat's precedence.
+  claim if @bargain is some(bargain) {
+    @treaties.get(bargain.yours)?.terms == :you_first
+      and @treaties.get(bargain.hers)?.terms == :she_first
+  }
 
 pub Game is Json { is_saved = true }
 
@@ -53,6 +59,9 @@ pub fn Game.has_plausible_counts(self) -> Bool {
 pub fn Game.matter(self) -> Matter { @today.errand.matter }
 
 pub fn Game.terms_on(self, matter: Matter) -> Terms? { @treaties.get(matter)?.terms }
+
+// The matter that this one is traded for, if it's half of a bargain.
+pub fn Game.traded_for(self, matter: Matter) -> Matter? { (try @bargain).traded_for(matter) }
 
 // Who goes first today by treaty.
 pub fn Game.entitled(self) -> Cat? {
@@ -240,11 +249,22 @@ fn Game.answer(edit self, yours: Sight) -> Exchange {
   exchange = Exchange { draft, yours, hers: Sight(reply, @today.cover) }
   @talks.draft = exchange.her_assent()
   if exchange.agreement() is some(terms) {
+    @end_treaty(@matter())
     @treaties[@matter()] = Treaty(terms)
     @end_day(:signing)
   }
 
   exchange
+}
+
+// Ends any treaty on this matter. A bargain is one treaty, so its other half goes too.
+fn Game.end_treaty(edit self, matter: Matter) {
+  if @traded_for(matter) is some(other) {
+    @bargain = none
+    _ = @treaties.swap_remove(other)
+  }
+
+  _ = @treaties.swap_remove(matter)
 }
 
 // Whether a meeting can end this way if she does this. It's written out apart from `outcome_of`.
@@ -280,10 +300,14 @@ pub fn Game.act(edit self, conduct: Conduct) -> Outcome {
     }
   }
 
-  // Acting makes no treaty, and ends one only if the player takes her turn.
+  // Acting makes no treaty, and ends one only if the player takes her turn. If that's a bargain,
+  // all of it ends.
+  spec breaks_bargain = is_breach and before.bargain?.hers == before.matter()
+  claim @bargain == if breaks_bargain { none } else { before.bargain }
   claim every matter: Matter {
-    @terms_on(matter)
-      == if is_breach and matter == before.matter() { none } else { before.terms_on(matter) }
+    is_void = (is_breach and matter == before.matter())
+      or (breaks_bargain and before.bargain?.yours == matter)
+    @terms_on(matter) == if is_void { none } else { before.terms_on(matter) }
   }
 
   // A treaty of turns passes to the other cat each time that its matter comes up, and only then.
@@ -366,7 +390,7 @@ pub fn Game.act(edit self, conduct: Conduct) -> Outcome {
   if @entitled() == :her { @talks.seen.add(:blink) }
   @memory.judge(@talks.seen, conduct, is_breach: outcome is :breach)
   if outcome is :breach {
-    _ = @treaties.swap_remove(@matter())
+    @end_treaty(@matter())
   } else if edit @treaties.get(@matter()) is some(treaty) {
     treaty.pass_turn()
   }

@@ -3,7 +3,7 @@ import ./game { Game }
 import ./hallway { Matter }
 import ./pose { Gesture, Pose }
 import ./scene { Scene }
-import ./treaty { Treaty }
+import ./treaty { Bargain, Treaty }
 
 pub fn pose_of(gestures: [Gesture]) -> Pose {
   var pose = Pose {}
@@ -31,14 +31,24 @@ pub fn all_poses_and_paws() -> List<Pose> {
 
 // A meeting at which she is ready for any terms. It's read as a saved game, since no other module
 // can put a Game together.
-pub fn summit_at(today: Scene, treaties: [(Matter, Treaty)] = []) -> Game {
-  signed = treaties.map(((matter, treaty)) => "[\"{matter.name}\",{json.encode(treaty)}]")
+pub fn summit_at(
+  today: Scene,
+  treaties: [(Matter, Treaty)] = [],
+  bargain: Bargain? = none,
+) -> Game {
+  var all = copy treaties, link = "null"
+  if bargain is some(Bargain { yours, hers }) {
+    all.extend([(yours, Treaty(:you_first)), (hers, Treaty(:she_first))])
+    link = "\{\"yours\":\"{yours.name}\",\"hers\":\"{hers.name}\"}"
+  }
+
+  signed = all.map(((matter, treaty)) => "[\"{matter.name}\",{json.encode(treaty)}]")
   saved = """
     \{"seed":1,"day":2,
     "today":\{"errand":"{today.errand.name}","mood":"{today.mood.name}","cover":"{today.cover.name}"},
     "memory":\{"records":[["blink",\{"kept":1}]]},
     "relations":\{"goodwill":10,"respect":10},
-    "treaties":[{signed.join(",")}]}
+    "treaties":[{signed.join(",")}],"bargain":{link}}
     """
   json.decode_saved<Game>(saved) catch e { panic("{e}") }
 }

@@ -129,6 +129,11 @@ test "a file that isn't a saved game is refused, and left alone" with scenarios 
     saved_with(`{"score":{"you":1}}`),
     saved_with(`{"day":2,"memory":{"records":[["flat",{"bluffs":[0,0,1]}]]}}`),
     saved_with(`{"treaties":[["bowl",{"terms":"you_first","entitled":"her"}]]}`),
+    saved_with(`{"bargain":{"yours":"bowl","hers":"bowl"}}`),
+    saved_with(
+      `{"bargain":{"yours":"bowl","hers":"hallway"},`
+        + `"treaties":[["bowl",{"terms":"you_first","entitled":"you"}]]}`
+    ),
   )
 
   with_game(() => {

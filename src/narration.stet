@@ -81,6 +81,7 @@ fn forecast(game: Game, sight: Sight) -> Text {
 // Tells how the day ended, given the game from just before and just after.
 pub fn evening(before: Game, after: Game, outcome: Outcome) -> List<Text> {
   paragraph(ending(outcome, before.day % 2 == 0))
+    + treaty_narration.end_of_bargain(before, after)
     + Gesture.all.filter_map(gesture => verdict(before, after, gesture))
     + [relations(before.relations, after.relations)]
     + if outcome is :signing and after.is_at_peace() {

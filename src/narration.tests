@@ -1,7 +1,7 @@
 import ./hallway { Matter }
 import ./helpers { pose_of, summit_at, unwrapped }
 import ./scene { Scene }
-import ./treaty { Terms, Treaty }
+import ./treaty { Bargain, Terms, Treaty }
 
 const clear_day = Scene { errand: :chill, mood: :brisk, cover: :nothing }
 
@@ -126,4 +126,56 @@ test "the epilogue's title says who goes first in more matters, for every set of
   expect told.contains("the Doormat") == (hers == 3)
   expect told.ends_with("You may stay, to keep the peace, or quit.") == (yours == 3)
   expect told.ends_with("to keep the peace or improve its terms, or quit.") == (yours < 3)
+}
+
+const bowl_for_radiator = Bargain { yours: :bowl, hers: :radiator }
+const radiator_for_bowl = Bargain { yours: :radiator, hers: :bowl }
+
+test "the morning and the epilogue say what each half of a bargain is in exchange for" {
+  her_day = summit_at(clear_day, [(:hallway, Treaty(:turns))], bowl_for_radiator)
+  expect unwrapped(morning(her_day)).ends_with(
+    "Under the Grand Bargain, and in exchange for the bowl, she goes first today. Yield, or you "
+      + "break it."
+  )
+  expect unwrapped(morning(summit_at(clear_day, bargain: radiator_for_bowl)))
+    .ends_with("in exchange for the bowl, you go first today. Hold, and she will give way.")
+  expect treaty_narration.epilogue(her_day)[2..5] == [
+    "  hallway:  You take turns.",
+    "  radiator: She goes first, in exchange for the bowl.",
+    "  bowl:     You go first, in exchange for the radiator.",
+  ]
+  expect unwrapped(treaty_narration.epilogue(her_day)).contains("a Concert of Equals")
+}
+
+test "a breach ends all of a bargain, and costs what any breach does" {
+  var game = summit_at(clear_day, [(:hallway, Treaty(:turns))], bowl_for_radiator)
+  expect end_of_day(edit game, [], each(:hold, :push)) == [
+    "It was her turn. You go first over her astonishment, and the treaty is void.",
+    "The Grand Bargain is at an end, and the bowl has no treaty.",
+    "  slow blink: A BLUFF. Her trust in it: 71% -> 55%",
+    "  Goodwill 5/10 (-5), respect 10/10",
+  ]
+  expect game.bargain is none and game.treaties.keys() == [:hallway]
+}
+
+test "a new treaty on either half ends all of a bargain" {
+  var game = summit_at(clear_day, bargain: each(bowl_for_radiator, radiator_for_bowl))
+  before = copy game
+  _ = game.show(pose_of([:up, :blink]))
+  expect evening(before, game, :signing)[1]
+    == "The Grand Bargain is at an end, and the bowl has no treaty."
+  expect game.bargain is none and game.treaties.keys() == [:radiator]
+}
+
+test "neither cat can have a bargain's half signed as a treaty of its own" {
+  (bargain, ears) = each((bowl_for_radiator, Gesture.aside), (radiator_for_bowl, Gesture.flat))
+  expect reply_to(summit_at(clear_day, bargain: bargain), [ears, :up, :blink])
+    .ends_with("She declines: those are the terms that you already have.")
+}
+
+test "a bargain outlasts a breach of the third matter's treaty" {
+  bargain = Bargain { yours: :hallway, hers: :bowl }
+  var game = summit_at(clear_day, [(:radiator, Treaty(:turns))], bargain)
+  expect not unwrapped(end_of_day(edit game, [], :push)).contains("Bargain")
+  expect game.bargain == bargain
 }

@@ -1,6 +1,7 @@
 // How treaties are proposed and assented to. A raised tail proposes, the ears give the terms, and a
 // slow blink assents. All of it is read from what the other side can see.
 import json { Json }
+import ./hallway { Matter }
 import ./outcome { Cat }
 import ./pose { Gesture, Pose }
 import ./sight { Sight }
@@ -23,6 +24,16 @@ pub fn Treaty.pass_turn(edit self) {
   if @terms is :turns {
     @entitled = if @entitled is :you { :her } else { :you }
   }
+}
+
+// One treaty on two matters. The player goes first in one, and she does in the other.
+pub data Bargain { yours: Matter, hers: Matter } where yours != hers
+
+pub const bargain_title = "the Grand Bargain"
+
+// The matter that this one is traded for, or none if the bargain leaves it out.
+pub fn Bargain.traded_for(self, matter: Matter) -> Matter? {
+  if matter == @yours { @hers } else if matter == @hers { @yours } else { none }
 }
 
 pub fn proposal(sight: Sight, by: Cat) -> Terms? {

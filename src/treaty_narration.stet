@@ -3,12 +3,12 @@ import ./diplomacy { Objection, blink_threshold }
 import ./game { Game }
 import ./hallway { Matter }
 import ./layout { paragraph }
-import ./treaty { Exchange, Terms, proposal }
+import ./treaty { Exchange, Terms, bargain_title, proposal }
 
 table summary(terms: Terms) -> Str {
-  :she_first => "She goes first."
-  :turns     => "You take turns."
-  :you_first => "You go first."
+  :she_first => "She goes first"
+  :turns     => "You take turns"
+  :you_first => "You go first"
 }
 
 // What today's treaty asks of the player. It's empty if there's none.
@@ -22,7 +22,11 @@ pub fn reminder(game: Game) -> Text {
     result.ends_with("you go first today. Hold, and she will give way.")
   }
 
-  treaty = game.matter().treaty
+  treaty = match game.traded_for(game.matter()) {
+    some(other) => "{bargain_title}, and in exchange for the {other.name}"
+    none => Text(game.matter().treaty)
+  }
+
   match game.entitled() {
     some(:her) => "Under {treaty}, she goes first today. Yield, or you break it."
     some(:you) => "Under {treaty}, you go first today. Hold, and she will give way."
@@ -33,7 +37,7 @@ pub fn reminder(game: Game) -> Text {
 // What an exchange did for the treaty, given the game before it.
 pub fn progress(game: Game, exchange: Exchange) -> List<Text> {
   if exchange.agreement() is some(terms) {
-    return ["SIGNED: {game.matter().treaty}. {summary(terms)}"]
+    return ["SIGNED: {game.matter().treaty}. {summary(terms)}."]
   }
 
   var lines = List<Text>()
@@ -48,7 +52,7 @@ pub fn progress(game: Game, exchange: Exchange) -> List<Text> {
 }
 
 pub fn on_table(terms: Terms) -> List<Text> {
-  ["On the table: {summary(terms)} To sign, `blink` and `show`."]
+  ["On the table: {summary(terms)}. To sign, `blink` and `show`."]
 }
 
 fn reason(objection: Objection, game: Game) -> Text {
@@ -66,11 +70,25 @@ fn reason(objection: Objection, game: Game) -> Text {
   }
 }
 
+// Tells of a matter that has lost its treaty because a bargain ended over its other half.
+pub fn end_of_bargain(before: Game, after: Game) -> List<Text> {
+  Matter.all
+    .filter(
+      matter => matter != before.matter()
+        and before.treaties.has(matter)
+        and not after.treaties.has(matter)
+    )
+    .map(matter => "The Grand Bargain is at an end, and the {matter.name} has no treaty.")
+}
+
 pub fn treaty_list(game: Game) -> List<Text> {
-  Matter.all.map(matter => {
-    status = game.terms_on(matter).map(terms => summary(terms)) else "No treaty."
-    "  {"{matter.name}:".pad_end(10)}{status}"
-  })
+  Matter.all.map(matter => "  {"{matter.name}:".pad_end(10)}{standing(game, matter)}")
+}
+
+fn standing(game: Game, matter: Matter) -> Text {
+  terms = game.terms_on(matter) else return "No treaty."
+  other = game.traded_for(matter) else return "{summary(terms)}."
+  "{summary(terms)}, in exchange for the {other.name}."
 }
 
 pub fn epilogue(game: Game) -> List<Text> {
