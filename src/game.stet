@@ -90,7 +90,8 @@ pub fn Game.position(self) -> Position {
     today: @today,
     relations: @relations,
     blink_trust: @memory.trust(:blink),
-    in_force: @terms_on(@matter()),
+    word: @memory.word(),
+    in_force: [@terms_on(:hallway), @terms_on(:radiator), @terms_on(:bowl)],
   }
 }
 
@@ -166,7 +167,7 @@ pub fn Game.show(edit self, pose: Pose) -> Exchange {
   // A treaty is made exactly when the player assents to terms that she accepts. It has those terms,
   // and no other treaty is touched.
   spec asked = visible_assent(pose, hidden, before.talks.draft)
-  spec is_agreed = asked is some(terms) and before.position().objection(terms) is none
+  spec is_agreed = asked is some(terms) and before.position().objection(:single(terms)) is none
   claim result.agreement() == if is_agreed { asked } else { none }
   claim every matter: Matter {
     if is_agreed and matter == before.matter() {
@@ -213,7 +214,9 @@ pub fn Game.show(edit self, pose: Pose) -> Exchange {
   // old draft lapses.
   spec is_opened =
     (hidden != :eyes and pose.eyes == :blink) or (hidden != :tail and pose.tail == :up)
-  claim if @talks.draft is some(terms) { is_opened and @position().objection(terms) is none }
+  claim if @talks.draft is some(terms) {
+    is_opened and @position().objection(:single(terms)) is none
+  }
 
   // She never reopens a treaty, or offers the player precedence.
   claim if result.hers.pose.tail == :up {
@@ -222,7 +225,8 @@ pub fn Game.show(edit self, pose: Pose) -> Exchange {
 
   // In plain view, she meets a blink or a proposal with a draft whenever she would sign her own.
   claim if not is_agreed and is_opened and hidden is none and @terms_on(@matter()) is none {
-    if @position().objection(:turns) is none or @position().objection(:she_first) is none {
+    if @position().objection(:single(:turns)) is none
+        or @position().objection(:single(:she_first)) is none {
       @talks.draft is not none
     }
   }

@@ -172,8 +172,9 @@ fn Game.play(edit self, moves: [Move]) {
 
 // A day of a patient player, who keeps every promise and asks only to take turns.
 fn Game.be_diplomatic(edit self) {
-  can_ask =
-    @entitled() is none and @today.cover is :nothing and @position().objection(:turns) is none
+  can_ask = @entitled() is none
+    and @today.cover is :nothing
+    and @position().objection(:single(:turns)) is none
   if can_ask { return @play([:show([:up, :blink])]) }
   @play([:show([:blink])])
   wants_respect = @entitled() is none and @relations.respect < 7 and @her_plan() is not :push

@@ -79,7 +79,7 @@ fn add_treaty(edit game: Game) {
   give_way(edit game, 10 + (odd_day_of(open) - game.day - 10).floor_mod(6))
   if game.today.cover != :nothing { give_way(edit game, 1) }
   prove not game.treaties.has(game.matter())
-  prove game.position().objection(:she_first) is none
+  prove game.position().objection(:single(:she_first)) is none
   _ = game.show(Pose { ears: :aside, tail: :up, eyes: :blink })
 }
 
@@ -136,7 +136,9 @@ pub fn win_turns(edit game: Game) {
 }
 
 spec fn lacks_only_goodwill(game: Game) -> Bool {
-  game.is_at_peace() and blinks_owed(game) == 0 and game.relations.respect >= respect_price(:turns)
+  game.is_at_peace()
+    and blinks_owed(game) == 0
+    and game.relations.respect >= respect_price(:single(:turns))
 }
 
 fn win_respect(edit game: Game) {
@@ -145,7 +147,7 @@ fn win_respect(edit game: Game) {
   claim Game.act never returned :breach
 
   give_way(edit game, 1)  // This clears the table, so that a push won't make a blink false.
-  for done in 0..respect_price(:turns) {
+  for done in 0..respect_price(:single(:turns)) {
     invariant game.is_at_peace() and blinks_owed(game) == 0 and game.talks.seen.is_empty()
     invariant game.relations.respect >= done
 

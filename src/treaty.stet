@@ -36,6 +36,9 @@ pub fn Bargain.traded_for(self, matter: Matter) -> Matter? {
   if matter == @yours { @hers } else if matter == @hers { @yours } else { none }
 }
 
+// What the cats can sign: a treaty on today's matter alone, or a bargain.
+pub type Deal = single(Terms) | bargain(Bargain)
+
 pub fn proposal(sight: Sight, by: Cat) -> Terms? {
   if sight.pose.tail == :up { terms_of(sight.pose.ears, by) } else { none }
 }

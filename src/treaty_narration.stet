@@ -1,5 +1,5 @@
 // Tells the player where the treaties stand.
-import ./diplomacy { Objection, blink_threshold }
+import ./diplomacy { Objection, blink_threshold, word_threshold }
 import ./game { Game }
 import ./hallway { Matter }
 import ./layout { paragraph }
@@ -42,7 +42,7 @@ pub fn progress(game: Game, exchange: Exchange) -> List<Text> {
 
   var lines = List<Text>()
   if proposal(exchange.yours, :you) is some(terms)
-      and game.position().objection(terms) is some(why) {
+      and game.position().objection(:single(terms)) is some(why) {
     lines += paragraph("She declines: {reason(why, game)}")
   }
 
@@ -59,8 +59,12 @@ fn reason(objection: Objection, game: Game) -> Text {
   match objection {
     :cannot_see_eyes => "nothing can be signed in this glare, since a blink can't be seen."
     :already_in_force => "those are the terms that you already have."
+    :half_in_force => "a bargain has to give each of you something new."
     :doubts_blink => "she doesn't yet trust your slow blink. It's at {game.memory.trust(:blink).percent()}%, and has to "
       + "be above {blink_threshold.percent()}%. Blink, and then don't push."
+    :doubts_word =>
+      "she remembers your bluffs. Your word is at {game.memory.word().percent()}%, and a bargain "
+        + "needs it above {word_threshold.percent()}%."
     :needs_goodwill(level) =>
       "she doesn't like you enough. Today those terms need goodwill {level}, and "
         + "you have {game.relations.goodwill}."
