@@ -93,9 +93,10 @@ pub fn Position.objection(self, deal: Deal) -> Objection? {
 }
 
 // Her answer to a proposal or a blink: assent, an offer of her own, or none if she has neither.
-pub fn Position.answer(self, yours: Sight, draft: Terms?) -> Pose? {
-  asked = proposal(yours, :you) else assent(yours, :you, draft)
-  if asked is some(terms) and @objection(:single(terms)) is none { return Pose { eyes: :blink } }
+pub fn Position.answer(self, yours: Sight, draft: Deal?) -> Pose? {
+  matter = @today.errand.matter
+  asked = proposal(yours, :you, matter) else assent(yours, :you, matter, draft)
+  if asked is some(deal) and @objection(deal) is none { return Pose { eyes: :blink } }
   if asked is none and yours.pose.eyes != :blink { return none }
   if @can_offer(:turns) { return her_offer(:turns) }
   if @can_offer(:she_first) { return her_offer(:she_first) }
@@ -104,7 +105,8 @@ pub fn Position.answer(self, yours: Sight, draft: Terms?) -> Pose? {
 
 // She doesn't reopen a treaty, or make an offer that the player would misread for want of a part.
 fn Position.can_offer(self, terms: Terms) -> Bool {
-  @terms_on(@today.errand.matter) is none
+  matter = @today.errand.matter
+  @terms_on(matter) is none
     and @objection(:single(terms)) is none
-    and assent(Sight(her_offer(terms), @today.cover), :her, none) == terms
+    and assent(Sight(her_offer(terms), @today.cover), :her, matter, none) == :single(terms)
 }

@@ -8,14 +8,30 @@ import ./pose { Conduct, Gesture, Part, Pose }
 import ./rival
 import ./scene { Day, Past, Scene, Seed }
 import ./sight { Sight }
-import ./treaty { Bargain, Exchange, Terms, Treaty }
+import ./treaty { Bargain, Deal, Exchange, Terms, Treaty }
 
 // Today's exchange of signals. She answers the latest pose, but holds the player to them all.
 pub data Talks {
   latest: Sight = Sight(Pose {}, :nothing),
   seen: Set<Gesture> = Set(),
-  draft: Terms? = none,  // what she assented to in her last reply
+  draft: Deal? = none,  // what she assented to in her last reply
 }
+
+pub Talks is Json {
+  version = 2
+  fn upgrade(take old: TalksV1) -> Talks {
+    Talks { latest: old.latest, seen: old.seen, draft: old.draft.map(terms => Deal.single(terms)) }
+  }
+}
+
+// Talks as they were saved before there were bargains.
+data TalksV1 {
+  latest: Sight = Sight(Pose {}, :nothing),
+  seen: Set<Gesture> = Set(),
+  draft: Terms? = none,
+}
+
+pub TalksV1 is Json
 
 // What she can still see of the latest pose.
 pub fn Talks.standing_pose(self) -> Pose { @latest.pose.once_shown() }
@@ -136,14 +152,27 @@ pub spec fn Game.keeps_agenda(self) -> Bool {
   }
 }
 
-// The terms that the player's pose visibly assents to, written out apart from the code that reads
-// it.
-spec fn visible_assent(pose: Pose, hidden: Part?, draft: Terms?) -> Terms? {
+// What the player's pose visibly assents to, written out apart from the code that reads it.
+spec fn visible_assent(pose: Pose, hidden: Part?, today: Matter, draft: Deal?) -> Deal? {
   if hidden == :eyes or pose.eyes != :blink { return none }
   if hidden == :tail or pose.tail != :up { return draft }
-  if hidden != :ears and pose.ears == :flat { return :you_first }
-  if hidden != :ears and pose.ears == :aside { return :she_first }
-  :turns
+  if hidden == :ears or (pose.ears != :flat and pose.ears != :aside) { return :single(:turns) }
+  if pose.paw is some(other) and other != today {
+    if pose.ears == :flat { return :bargain(Bargain { yours: today, hers: other }) }
+    return :bargain(Bargain { yours: other, hers: today })
+  }
+
+  :single(if pose.ears == :flat { :you_first } else { :she_first })
+}
+
+// The terms that a deal gives a matter, or none if it leaves that matter out.
+spec fn terms_under(deal: Deal?, today: Matter, matter: Matter) -> Terms? {
+  match deal {
+    some(:single(terms)) if matter == today => terms
+    some(:bargain(bargain)) if matter == bargain.yours => :you_first
+    some(:bargain(bargain)) if matter == bargain.hers => :she_first
+    else => none
+  }
 }
 
 // Shows her a pose, and gets her reply. If both assent, the treaty is signed and a new day begins.
@@ -164,26 +193,37 @@ pub fn Game.show(edit self, pose: Pose) -> Exchange {
   // She answers the latest pose.
   claim if @day == before.day { @talks.latest == Sight(pose, before.today.cover) }
 
-  // A treaty is made exactly when the player assents to terms that she accepts. It has those terms,
-  // and no other treaty is touched.
-  spec asked = visible_assent(pose, hidden, before.talks.draft)
-  spec is_agreed = asked is some(terms) and before.position().objection(:single(terms)) is none
-  claim result.agreement() == if is_agreed { asked } else { none }
+  // A treaty is made exactly when the player assents to a deal that she accepts. It has those
+  // terms, and under a treaty of turns, hers comes first. If it takes a matter from a bargain, the
+  // rest of that bargain ends. No other treaty is touched.
+  spec asked = visible_assent(pose, hidden, before.matter(), before.talks.draft)
+  spec is_agreed = asked is some(deal) and before.position().objection(deal) is none
+  spec signed = if is_agreed { asked } else { none }
+  spec ends_bargain = before.bargain is some(bargain)
+    and (terms_under(signed, before.matter(), bargain.yours) is not none
+      or terms_under(signed, before.matter(), bargain.hers) is not none)
+  claim result.agreement() == signed
   claim every matter: Matter {
-    if is_agreed and matter == before.matter() {
-      @terms_on(matter) == asked
+    if terms_under(signed, before.matter(), matter) is some(terms) {
+      @terms_on(matter) == terms
+        and @treaties.get(matter)?.entitled == (if terms == :you_first { :you } else { :her })
+    } else if ends_bargain and (before.bargain?.yours == matter or before.bargain?.hers == matter) {
+      not @treaties.has(matter)
     } else {
       @treaties.get(matter) == before.treaties.get(matter)
     }
   }
 
-  // A signing ends the day, and costs 3 goodwill. Under a treaty of turns, hers comes first.
+  claim match signed {
+    some(:bargain(bargain)) => @bargain == bargain
+    else => @bargain == if ends_bargain { none } else { before.bargain }
+  }
+
+  // A signing ends the day, and costs 3 goodwill.
   claim @score == before.score and @relations.respect == before.relations.respect
   claim if is_agreed {
     @day == before.day + 1
       and @relations.goodwill == max(before.relations.goodwill - 3, 0)
-      and @treaties.get(before.matter())?.entitled
-        == (if asked == :you_first { :you } else { :her })
       and @talks.seen.is_empty()
       and @talks.draft is none
       and @keeps_agenda()
@@ -194,7 +234,7 @@ pub fn Game.show(edit self, pose: Pose) -> Exchange {
 
   // Whatever her reasons, no treaty comes about unless each cat has seen the other blink, and hers
   // wasn't at a counteroffer.
-  claim if @treaties != before.treaties {
+  claim if @treaties != before.treaties or @bargain != before.bargain {
     hidden != :eyes
       and pose.eyes == :blink
       and result.hers.pose.eyes == :blink
@@ -214,13 +254,12 @@ pub fn Game.show(edit self, pose: Pose) -> Exchange {
   // old draft lapses.
   spec is_opened =
     (hidden != :eyes and pose.eyes == :blink) or (hidden != :tail and pose.tail == :up)
-  claim if @talks.draft is some(terms) {
-    is_opened and @position().objection(:single(terms)) is none
-  }
+  claim if @talks.draft is some(deal) { is_opened and @position().objection(deal) is none }
 
-  // She never reopens a treaty, or offers the player precedence.
+  // She never reopens a treaty, or offers the player precedence or a bargain.
   claim if result.hers.pose.tail == :up {
-    before.terms_on(before.matter()) is none and result.her_assent() is some(:turns | :she_first)
+    before.terms_on(before.matter()) is none
+      and result.her_assent() is some(:single(:turns | :she_first))
   }
 
   // In plain view, she meets a blink or a proposal with a draft whenever she would sign her own.
@@ -250,15 +289,30 @@ fn Game.answer(edit self, yours: Sight) -> Exchange {
   @talks.seen.extend(yours.pose.gestures())
   draft = @talks.draft.take()
   reply = @position().answer(yours, draft) else rival.posture(@her_plan(), @today.mood)
-  exchange = Exchange { draft, yours, hers: Sight(reply, @today.cover) }
+  exchange = Exchange { matter: @matter(), draft, yours, hers: Sight(reply, @today.cover) }
   @talks.draft = exchange.her_assent()
-  if exchange.agreement() is some(terms) {
-    @end_treaty(@matter())
-    @treaties[@matter()] = Treaty(terms)
+  if exchange.agreement() is some(deal) {
+    @sign(deal)
     @end_day(:signing)
   }
 
   exchange
+}
+
+fn Game.sign(edit self, deal: Deal) {
+  match deal {
+    :single(terms) => {
+      @end_treaty(@matter())
+      @treaties[@matter()] = Treaty(terms)
+    }
+    :bargain(bargain) => {
+      @end_treaty(bargain.yours)
+      @end_treaty(bargain.hers)
+      @treaties[bargain.yours] = Treaty(:you_first)
+      @treaties[bargain.hers] = Treaty(:she_first)
+      @bargain = bargain
+    }
+  }
 }
 
 // Ends any treaty on this matter. A bargain is one treaty, so its other half goes too.

@@ -68,7 +68,7 @@ test "the player's assent alone makes no treaty" {
 
 test "a blink from before her offer isn't assent to it" {
   var game = summit()
-  expect game.show(pose_of([:blink])).her_assent() == :turns
+  expect game.show(pose_of([:blink])).her_assent() == :single(:turns)
   expect game.treaties.is_empty()
 }
 

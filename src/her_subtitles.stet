@@ -3,15 +3,20 @@ import ./hallway { Matter }
 import ./pose { Conduct, Gesture }
 import ./rival { Mood }
 import ./sight { Sight }
-import ./treaty { Terms, proposal }
+import ./treaty { Deal, Terms, proposed_terms }
 
 // It takes a Sight, so that a subtitle can't give away a part that the player can't see.
-pub fn her_subtitle(sight: Sight, matter: Matter, mood: Mood) -> Text uses nothing {
-  if proposal(sight, :her) is some(terms) {
+// `assented` is what she is blinking at, if anything.
+pub fn her_subtitle(sight: Sight, matter: Matter, mood: Mood, assented: Deal? = none) -> Text
+    uses nothing {
+  if proposed_terms(sight, :her) is some(terms) {
     return "We lay before you {matter.treaty}, to which we have already assented. {offer(terms)}"
   }
 
-  if sight.pose.eyes == :blink { return "We assent to {matter.treaty}. {ratification(mood)}" }
+  if sight.pose.eyes == :blink {
+    return "We assent to {assented?.title(matter) else matter.treaty}. {ratification(mood)}"
+  }
+
   match sight.pose.gestures().filter_map(gesture => promised_conduct(gesture)) {
     [] => "We are present."
     [only] => opening(mood, only)

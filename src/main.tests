@@ -317,3 +317,37 @@ test "a paw merely draws attention when it's alone, under the coat or at today's
     expect resume(parts, input) == CommandResult { stdout: idle_paw.utf8_lossy() }
   })
 }
+
+const bargain_drafted: [u8] = embed "../test/bargain-drafted.txt"
+const bargain_signed: [u8] = embed "../test/bargain-signed.txt"
+const bargain_broken: [u8] = embed "../test/bargain-broken.txt"
+
+test "a bargain is drafted at one sitting, signed at the next and broken at a third"
+    with scenarios {
+  parts = `"seed":14,"day":7,"relations":{"goodwill":3,"respect":4},"score":{"you":2,"her":3}`
+  with_game(() => {
+    expect resume(parts, "ears flat\npaw bowl\ntail up\nshow\n")
+      == CommandResult { stdout: bargain_drafted.utf8_lossy() }
+    expect run_command("cats", input: "slow blink\nshow\nstatus\nyield\n")
+      == CommandResult { stdout: bargain_signed.utf8_lossy() }
+    expect run_command("cats", input: "hold\nstatus\n")
+      == CommandResult { stdout: bargain_broken.utf8_lossy() }
+  })
+}
+
+test "a draft that was saved before there were bargains can still be signed" with scenarios {
+  (terms, words) = each(
+    ("she_first", "She goes first."),
+    ("turns", "You take turns."),
+    ("you_first", "You go first."),
+  )
+  parts = """
+    "day":7,"relations":\{"goodwill":8,"respect":8},
+    "talks":\{"latest":\{"pose":\{"tail":"up"}},"seen":["up"],"draft":"{terms}"}
+    """
+  with_game(() => {
+    resumed = resume(parts, "blink\nshow\n").stdout
+    expect resumed.contains("Today she has already seen: tail up.\nOn the table: {words}")
+    expect resumed.contains("SIGNED: the Hallway Convention. {words}")
+  })
+}

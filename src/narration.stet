@@ -36,7 +36,7 @@ table view(cover: Cover) -> Str {
 pub fn talks_so_far(game: Game) -> List<Text> {
   seen = game.talks.seen.map(gesture => gesture.label()).join(", ")
   paragraph("Today she has already seen: {seen}.")
-    + if game.talks.draft is some(terms) { treaty_narration.on_table(terms) } else { [] }
+    + if game.talks.draft is some(deal) { treaty_narration.on_table(deal) } else { [] }
 }
 
 pub fn your_pose(game: Game, pose: Pose) -> List<Text> uses nothing {
@@ -60,7 +60,7 @@ pub fn her_reply(game: Game, exchange: Exchange) -> List<Text> {
 
   portrait.standoff(exchange.yours, reply, today.cover)
     + ["The Duchess: {parts.join(", ")}"]
-    + caption(her_subtitle(reply, game.matter(), today.mood))
+    + caption(her_subtitle(reply, game.matter(), today.mood, exchange.her_assent()))
     + paragraph(if exchange.her_assent() is none { forecast(game, exchange.yours) } else { "" })
     + treaty_narration.progress(game, exchange)
 }

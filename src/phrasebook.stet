@@ -1,7 +1,7 @@
 // The sentences that the player's subtitles are made of.
 import ./hallway { Matter }
 import ./pose { Conduct, Part, Promise }
-import ./treaty { Terms }
+import ./treaty { Bargain, Deal }
 
 // The first gesture of a pose states the position.
 pub table opening(part: Part, conduct: Conduct, matter: Matter) -> Str {
@@ -63,16 +63,22 @@ pub table hedge(part: Part) -> Str {
   :eyes => "I am, er, obliged to add that"
 }
 
-pub table proposal(terms: Terms) -> Str {
-  :she_first => "your precedence be recognized in perpetuity"
-  :turns     => "we take turns, like civilized predators"
-  :you_first => "my precedence be recognized in perpetuity"
+pub table proposal(deal: Deal) -> Text {
+  :single(:she_first) => "your precedence be recognized in perpetuity"
+  :single(:turns)     => "we take turns, like civilized predators"
+  :single(:you_first) => "my precedence be recognized in perpetuity"
+  :bargain(bargain)   => trade(bargain)
 }
 
-pub table provision(terms: Terms) -> Str {
-  :she_first => "you shall go first"
-  :turns     => "we shall take turns"
-  :you_first => "I shall go first"
+pub table provision(deal: Deal) -> Text {
+  :single(:she_first) => "you shall go first"
+  :single(:turns)     => "we shall take turns"
+  :single(:you_first) => "I shall go first"
+  :bargain(bargain)   => trade(bargain)
+}
+
+fn trade(bargain: Bargain) -> Text {
+  "the {bargain.yours.name} shall be mine, and the {bargain.hers.name} yours"
 }
 
 // A gesture that the other cat can't see.

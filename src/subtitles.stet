@@ -3,11 +3,11 @@ import ./hallway { Matter }
 import ./phrasebook
 import ./pose { Conduct, Part, Pose }
 import ./sight { Cover, Sight }
-import ./treaty { Terms, assent, proposal }
+import ./treaty { Deal, assent, proposal }
 
 // All that a subtitle depends on, besides the pose. No field has a default, so that none can be
 // left out by mistake.
-pub data Situation { matter: Matter, cover: Cover, draft: Terms? }
+pub data Situation { matter: Matter, cover: Cover, draft: Deal? }
 
 // A hidden part becomes an aside, so that the rest is exactly what the other cat is told.
 pub fn subtitle(pose: Pose, situation: Situation) -> Text uses nothing {
@@ -20,22 +20,23 @@ pub fn subtitle(pose: Pose, situation: Situation) -> Text uses nothing {
 
 fn statement(sight: Sight, situation: Situation) -> Text {
   pose = sight.pose
-  treaty = situation.matter.treaty
-  var sentences = position(pose, situation.matter)
-  if proposal(sight, :you) is some(terms) {
-    sentences.push("I propose, as {treaty}, that {phrasebook.proposal(terms)}.")
+  matter = situation.matter
+  proposed = proposal(sight, :you, matter)
+  var sentences = position(pose, matter)
+  if proposed is some(deal) {
+    sentences.push("I propose, as {deal.title(matter)}, that {phrasebook.proposal(deal)}.")
     if pose.threatens() { sentences.push(phrasebook.ultimatum) }
   }
 
-  if assent(sight, :you, situation.draft) is some(terms) {
-    sentences.push("I hereby assent that {phrasebook.provision(terms)}.")
+  if assent(sight, :you, matter, situation.draft) is some(deal) {
+    sentences.push("I hereby assent that {phrasebook.provision(deal)}.")
   } else if pose.eyes == :blink {
     sentences.push(if pose.threatens() { phrasebook.awkward_goodwill } else { phrasebook.goodwill })
   }
 
   if sentences.is_empty() { sentences.push(phrasebook.no_comment) }
-  if pose.paw is some(matter) {
-    sentences.push("I merely draw attention to the {matter.name}.")
+  if pose.paw is some(pointed) and proposed is not some(:bargain(_)) {
+    sentences.push("I merely draw attention to the {pointed.name}.")
   }
 
   sentences.join(" ")

@@ -1,7 +1,8 @@
 import ./helpers { all_poses, all_poses_and_paws, explains_only_what_it_said, pose_of }
 import ./pose { Gesture }
+import ./treaty { Bargain }
 
-fn about(matter: Matter, cover: Cover = :nothing, draft: Terms? = none) -> Situation {
+fn about(matter: Matter, cover: Cover = :nothing, draft: Deal? = none) -> Situation {
   Situation { matter, cover, draft }
 }
 
@@ -28,7 +29,13 @@ test "every part counts, so no two poses share a subtitle" {
   situation = Situation {
     matter: each(Matter.all),
     cover: each(Cover.all),
-    draft: each(none, :she_first, :turns, :you_first),
+    draft: each(
+      none,
+      :single(:she_first),
+      :single(:turns),
+      :single(:you_first),
+      :bargain(Bargain { yours: :bowl, hers: :hallway }),
+    ),
   }
 
   poses = all_poses_and_paws()
@@ -59,7 +66,7 @@ test "a hidden part is an aside, and doesn't qualify the position" {
 }
 
 test "a blink at a draft is subtitled as assent to its terms" {
-  expect subtitle(pose_of([:blink]), about(:bowl, draft: :she_first))
+  expect subtitle(pose_of([:blink]), about(:bowl, draft: :single(:she_first)))
     == "I hereby assent that you shall go first."
 }
 

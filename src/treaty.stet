@@ -1,5 +1,6 @@
 // How treaties are proposed and assented to. A raised tail proposes, the ears give the terms, and a
-// slow blink assents. All of it is read from what the other side can see.
+// slow blink assents. The paw brings in a second matter. All of it is read from what the other side
+// can see.
 import json { Json }
 import ./hallway { Matter }
 import ./outcome { Cat }
@@ -39,7 +40,21 @@ pub fn Bargain.traded_for(self, matter: Matter) -> Matter? {
 // What the cats can sign: a treaty on today's matter alone, or a bargain.
 pub type Deal = single(Terms) | bargain(Bargain)
 
-pub fn proposal(sight: Sight, by: Cat) -> Terms? {
+pub fn Deal.title(self, today: Matter) -> Str {
+  if self is :bargain(_) { bargain_title } else { today.treaty }
+}
+
+// The ears give the terms on today's matter. If that's one cat's precedence, a paw at another
+// matter gives that one to the other cat.
+pub fn proposal(sight: Sight, by: Cat, today: Matter) -> Deal? {
+  match (try proposed_terms(sight, by), sight.pose.paw) {
+    (:you_first, some(other)) if other != today => :bargain(Bargain { yours: today, hers: other })
+    (:she_first, some(other)) if other != today => :bargain(Bargain { yours: other, hers: today })
+    (terms, _) => :single(terms)
+  }
+}
+
+pub fn proposed_terms(sight: Sight, by: Cat) -> Terms? {
   if sight.pose.tail == :up { terms_of(sight.pose.ears, by) } else { none }
 }
 
@@ -58,21 +73,20 @@ pub table her_offer(terms: Terms) -> Pose {
   :you_first => Pose { ears: :aside, tail: :up, eyes: :blink }
 }
 
-// The terms that a cat assents to: its own if it's proposing some, and otherwise those on the
-// table.
-pub fn assent(sight: Sight, by: Cat, on_table: Terms?) -> Terms? {
-  if sight.pose.eyes == :blink { proposal(sight, by) else on_table } else { none }
+// What a cat assents to: its own proposal if it's making one, and otherwise what's on the table.
+pub fn assent(sight: Sight, by: Cat, today: Matter, on_table: Deal?) -> Deal? {
+  if sight.pose.eyes == :blink { proposal(sight, by, today) else on_table } else { none }
 }
 
 // One pose from the player and her reply, given the draft that was on the table before them.
-pub data Exchange { draft: Terms?, yours: Sight, hers: Sight }
+pub data Exchange { matter: Matter, draft: Deal?, yours: Sight, hers: Sight }
 
-pub fn Exchange.your_assent(self) -> Terms? { assent(@yours, :you, @draft) }
+pub fn Exchange.your_assent(self) -> Deal? { assent(@yours, :you, @matter, @draft) }
 
-pub fn Exchange.her_assent(self) -> Terms? {
-  assent(@hers, :her, proposal(@yours, :you) else @draft)
+pub fn Exchange.her_assent(self) -> Deal? {
+  assent(@hers, :her, @matter, proposal(@yours, :you, @matter) else @draft)
 }
 
-pub fn Exchange.agreement(self) -> Terms? {
+pub fn Exchange.agreement(self) -> Deal? {
   if @your_assent() == @her_assent() { @your_assent() } else { none }
 }

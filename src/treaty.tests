@@ -1,7 +1,8 @@
 import ./helpers { pose_of }
 
-fn agreed(draft: Terms?, yours: [Gesture], hers: [Gesture]) -> Terms? {
+fn agreed(draft: Deal?, yours: [Gesture], hers: [Gesture]) -> Deal? {
   Exchange {
+    matter: :hallway,
     draft,
     yours: Sight(pose_of(yours), :nothing),
     hers: Sight(pose_of(hers), :nothing),
@@ -9,10 +10,10 @@ fn agreed(draft: Terms?, yours: [Gesture], hers: [Gesture]) -> Terms? {
 }
 
 test "it takes a proposal and two blinks" {
-  expect agreed(none, [:up, :blink], [:blink]) == :turns
-  expect agreed(none, [:flat, :up, :blink], [:blink]) == :you_first
-  expect agreed(none, [:aside, :up, :blink], [:blink]) == :she_first
-  expect agreed(:she_first, [:blink], [:blink]) == :she_first
+  expect agreed(none, [:up, :blink], [:blink]) == :single(:turns)
+  expect agreed(none, [:flat, :up, :blink], [:blink]) == :single(:you_first)
+  expect agreed(none, [:aside, :up, :blink], [:blink]) == :single(:she_first)
+  expect agreed(:single(:she_first), [:blink], [:blink]) == :single(:she_first)
   expect agreed(none, [:up], [:blink]) is none
   expect agreed(none, [:up, :blink], []) is none
   expect agreed(none, [:blink], [:blink]) is none
@@ -25,7 +26,7 @@ test "two blinks at different terms are no agreement" {
 
 test "her offer reads as the terms that she meant" {
   terms = each(Terms.all)
-  expect assent(Sight(her_offer(terms), :nothing), :her, none) == terms
+  expect assent(Sight(her_offer(terms), :nothing), :her, each(Matter.all), none) == :single(terms)
 }
 
 test "only a treaty of turns changes who is entitled" {

@@ -3,12 +3,17 @@ import ./diplomacy { Objection, blink_threshold, word_threshold }
 import ./game { Game }
 import ./hallway { Matter }
 import ./layout { paragraph }
-import ./treaty { Exchange, Terms, bargain_title, proposal }
+import ./treaty { Deal, Exchange, Terms, bargain_title, proposal }
 
 table summary(terms: Terms) -> Str {
   :she_first => "She goes first"
   :turns     => "You take turns"
   :you_first => "You go first"
+}
+
+table provisions(deal: Deal) -> Text {
+  :single(terms)    => "{summary(terms)}."
+  :bargain(bargain) => "The {bargain.yours.name} is yours, and the {bargain.hers.name} hers."
 }
 
 // What today's treaty asks of the player. It's empty if there's none.
@@ -36,23 +41,23 @@ pub fn reminder(game: Game) -> Text {
 
 // What an exchange did for the treaty, given the game before it.
 pub fn progress(game: Game, exchange: Exchange) -> List<Text> {
-  if exchange.agreement() is some(terms) {
-    return ["SIGNED: {game.matter().treaty}. {summary(terms)}."]
+  if exchange.agreement() is some(deal) {
+    return ["SIGNED: {deal.title(game.matter())}. {provisions(deal)}"]
   }
 
   var lines = List<Text>()
-  if proposal(exchange.yours, :you) is some(terms)
-      and game.position().objection(:single(terms)) is some(why) {
+  if proposal(exchange.yours, :you, game.matter()) is some(deal)
+      and game.position().objection(deal) is some(why) {
     lines += paragraph("She declines: {reason(why, game)}")
   }
 
-  if exchange.her_assent() is some(terms) { lines += on_table(terms) }
+  if exchange.her_assent() is some(deal) { lines += on_table(deal) }
 
   lines
 }
 
-pub fn on_table(terms: Terms) -> List<Text> {
-  ["On the table: {summary(terms)}. To sign, `blink` and `show`."]
+pub fn on_table(deal: Deal) -> List<Text> {
+  paragraph("On the table: {provisions(deal)} To sign, `blink` and `show`.")
 }
 
 fn reason(objection: Objection, game: Game) -> Text {
