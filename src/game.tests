@@ -159,12 +159,16 @@ test "each ending moves both gauges by its own amounts, from any levels" {
   }
 }
 
-type Move = show(List<Gesture>) | act(Conduct)
+type Move = show(List<Gesture>) | offer(is_yours: Bool, paw: Matter, blinks: Bool) | act(Conduct)
 
 fn Game.play(edit self, moves: [Move]) {
   for move in moves {
     match move {
       :show(gestures) => _ = @show(pose_of(gestures))
+      :offer(is_yours, paw, blinks) => {
+        ears: Gesture = if is_yours { :flat } else { :aside }
+        _ = @show(Pose { ears, tail: :up, eyes: if blinks { :blink } else { none }, paw })
+      }
       :act(conduct) => _ = @act(conduct)
     }
   }
@@ -235,6 +239,14 @@ test "any game that was played can be saved and read back" (seed: Seed, moves: L
   game.play(moves)
   expect json.decode_saved<Game>(json.encode(game)) == game
   expect game.has_plausible_counts()
+}
+
+test "a game that's ripe for bargains reads back after every move" (moves: List<Move>) {
+  var game = summit()
+  for move in moves {
+    game.play([move])
+    expect json.decode_saved<Game>(json.encode(game)) == game
+  }
 }
 
 test "she doesn't push after she has blinked, unless her draft has been dropped" {

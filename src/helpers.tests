@@ -29,6 +29,12 @@ pub fn all_poses_and_paws() -> List<Pose> {
   all_poses().flat_map(pose => [pose] + Matter.all.map(paw => Pose { ..pose, paw }))
 }
 
+pub fn all_bargains() -> List<Bargain> {
+  Matter.all.flat_map(yours => {
+    Matter.all.filter(hers => hers != yours).map(hers => Bargain { yours, hers })
+  })
+}
+
 // A meeting at which she is ready for any terms. It's read as a saved game, since no other module
 // can put a Game together.
 pub fn summit_at(

@@ -351,3 +351,49 @@ test "a draft that was saved before there were bargains can still be signed" wit
     expect resumed.contains("SIGNED: the Hallway Convention. {words}")
   })
 }
+
+const bargain_declined: [u8] = embed "../test/bargain-declined.txt"
+
+test "a blink at a bargain that she declines doesn't sign her counteroffer" with scenarios {
+  parts = """
+    "seed":14,"day":9,"today":\{"errand":"tuna","mood":"prickly","cover":"nothing"},
+    "relations":\{"goodwill":7,"respect":3},"score":\{"you":2,"her":3}
+    """
+  input = "ears aside\ntail up\npaw hallway\nslow blink\nshow\n"
+    + "ears flat\ntail up\npaw hallway\nshow\nslow blink\nshow\n"
+  with_game(() => {
+    expect resume(parts, input) == CommandResult { stdout: bargain_declined.utf8_lossy() }
+  })
+}
+
+const word_doubted: [u8] = embed "../test/word-doubted.txt"
+
+test "a word at just two thirds gets no bargain, until true signals raise it" with scenarios {
+  saved = """
+    \{"seed":17,"day":7,"relations":\{"goodwill":7,"respect":5},"score":\{"you":2,"her":3},
+    "memory":\{"records":[["blink",\{"kept":3}],["low",\{"kept":1}],["staring",\{"bluffs":[0,1,0]}]]}}
+    """
+  input = "ears aside\ntail up\npaw bowl\nshow\nyield\n"
+    + "ears aside\ntail up\npaw bowl\nslow blink\nshow\nhold\n"
+  with_game(() => {
+    write_file("cats", saved_with(saved))
+    expect run_command("cats", input: input) == CommandResult { stdout: word_doubted.utf8_lossy() }
+  })
+}
+
+const bargain_replaced: [u8] = embed "../test/bargain-replaced.txt"
+
+test "a bargain replaces two treaties, and a new treaty on one of its matters ends it"
+    with scenarios {
+  parts = """
+    "seed":14,"day":7,"relations":\{"goodwill":8,"respect":4},"score":\{"you":1,"her":4},
+    "treaties":[["hallway",\{"terms":"turns","entitled":"her"}],
+      ["radiator",\{"terms":"turns","entitled":"her"}],
+      ["bowl",\{"terms":"she_first","entitled":"her"}]]
+    """
+  input = "ears flat\ntail up\npaw bowl\nshow\ntail up\npaw radiator\nslow blink\nshow\n"
+    + "yield\nyield\ntail up\nslow blink\nshow\n"
+  with_game(() => {
+    expect resume(parts, input) == CommandResult { stdout: bargain_replaced.utf8_lossy() }
+  })
+}

@@ -1,9 +1,9 @@
-import ./hallway { Matter }
-import ./helpers { all_poses, summit_at, unwrapped }
+import ./hallway { Errand, Matter }
+import ./helpers { all_bargains, all_poses, all_poses_and_paws, summit_at, unwrapped }
 import ./pose { Gesture }
 import ./scene { Scene }
 import ./sight { Cover }
-import ./treaty { Terms, Treaty }
+import ./treaty { Bargain, Terms, Treaty }
 
 // What the last of these lines prints.
 fn Session.play(edit self, lines: [Str]) -> Text {
@@ -326,4 +326,69 @@ test "her trust in a signal falls just when the player has done what the help sa
     expect sitting.game.memory.trust(gesture).is_below(before.trust(gesture))
       == (was_given and help_rules_out(gesture, conduct, is_breach))
   }
+}
+
+// The lines that offer this bargain on a day when one of its matters has come up.
+fn offer_of(bargain: Bargain, today: Matter) -> List<Text> {
+  if today == bargain.yours {
+    ["flat", "up", "paw {bargain.hers.name}"]
+  } else {
+    ["aside", "up", "paw {bargain.yours.name}"]
+  }
+}
+
+fn Session.type_all(edit self, lines: [Text]) -> Text { @read(lines.map(line => line[..])) }
+
+test "a new bargain ends the old one, and the evening names only a matter that's left out" {
+  earlier = each(all_bargains())
+  later = each(all_bargains())
+  errand = each(Errand.all.filter(errand => later.traded_for(errand.matter) is not none))
+  var sitting =
+    Session(summit_at(Scene { errand, mood: :brisk, cover: :nothing }, bargain: earlier))
+  told = sitting.type_all(offer_of(later, errand.matter) + ["blink", "show"])
+  if later.yours == earlier.yours or later.hers == earlier.hers {
+    expect told.contains("She declines: a bargain has to give each of you something new.")
+    expect sitting.game.bargain == earlier
+    return
+  }
+
+  expect sitting.game.bargain == later and sitting.game.treaties.size == 2
+  expect sitting.game.relations.goodwill == 7
+  is_reversed = later == Bargain { yours: earlier.hers, hers: earlier.yours }
+  expect told.count("at an end") == if is_reversed { 0 } else { 1 }
+  for matter in Matter.all {
+    expect told.contains("at an end, and the {matter.name} has no treaty.")
+      == (not is_reversed and matter != later.yours and matter != later.hers)
+  }
+}
+
+test "a bargain is signed just when the subtitle assented to it, and then nothing else is" {
+  var opened = at_summit(each(Cover.all))
+  _ = opened.play([
+    each("aside", "forward", "flat"),
+    "up",
+    each("paw bowl", "relax paw"),
+    "show",
+    "relax",
+  ])
+  for pose in all_poses_and_paws().filter(pose => pose.eyes == :blink) {
+    var sitting = copy opened
+    lines = pose.gestures().map(gesture => Text(gesture.name))
+    said = sitting.type_all(lines + ["paw {pose.paw?.name else "relaxed"}"])
+    _ = sitting.play(["show"])
+    for bargain in all_bargains() {
+      words = "the {bargain.yours.name} shall be mine, and the {bargain.hers.name} yours"
+      expect said.contains("I hereby assent that {words}.") == (sitting.game.bargain == bargain)
+    }
+
+    expect said.contains("I merely draw attention")
+      == (pose.paw is not none and not said.contains("I propose, as the Grand Bargain"))
+  }
+}
+
+test "a bargain's draft lapses unless the very next pose assents" {
+  var sitting = at_summit()
+  expect sitting.read(["flat", "up", "paw bowl", "show"]).contains("On the table: The radiator")
+  _ = sitting.play([each("show", "hold"), "blink", "show"])
+  expect sitting.game.treaties.is_empty()
 }
