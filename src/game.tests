@@ -1,4 +1,4 @@
-import ./helpers { pose_of }
+import ./helpers { all_bargains, pose_of }
 import ./memory { Record }
 import ./peace { make_peace, win_turns }
 import ./rival { Mood }
@@ -247,6 +247,17 @@ test "a game that's ripe for bargains reads back after every move" (moves: List<
     game.play([move])
     expect json.decode_saved<Game>(json.encode(game)) == game
   }
+}
+
+test "turns on all three matters can be won from any bargain, without a breach" (
+  seed: Seed,
+  relations: Relations,
+) {
+  var game = Game { seed, relations }
+  game.sign(:bargain(each(all_bargains())))
+  win_turns(edit game)
+  expect Matter.all.all(matter => game.terms_on(matter) == :turns)
+  expect game.memory.record(:blink).bluff_count() == 0
 }
 
 test "she doesn't push after she has blinked, unless her draft has been dropped" {

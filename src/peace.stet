@@ -7,7 +7,7 @@ import ./pose { Pose }
 
 // This plays a doormat, who only blinks, yields and offers her precedence.
 pub fn make_peace(edit game: Game) {
-  claim game.is_at_peace() and blinks_owed(game) == 0
+  claim game.is_at_peace() and blinks_owed(game) == 0 and game.bargain == (old game).bargain
   claim game.day - (old game).day <= 54 + 8 * (old game).memory.record(:blink).bluff_count()
 
   give_way(edit game, 1)  // This clears the table, so that a blink won't sign anything.
@@ -26,7 +26,7 @@ fn blinks_owed(game: Game) -> Int {
 
 fn win_trust(edit game: Game) {
   proved require game.talks.draft is none
-  claim blinks_owed(game) == 0
+  claim blinks_owed(game) == 0 and game.bargain == (old game).bargain
   claim game.day - (old game).day == 2 * blinks_owed(old game)
   claim Game.act never returned :breach
 
@@ -34,7 +34,7 @@ fn win_trust(edit game: Game) {
   owed = blinks_owed(game)
   for paid in 0..owed {
     invariant game.talks.draft is none and game.day == (old game).day + 2 * paid
-    invariant blinks_owed(game) <= owed - paid
+    invariant blinks_owed(game) <= owed - paid and game.bargain == (old game).bargain
 
     blink_and_yield(edit game)
     blink_and_yield(edit game)
@@ -44,7 +44,7 @@ fn win_trust(edit game: Game) {
 fn blink_and_yield(edit game: Game) {
   spec before = old game
   proved require game.talks.draft is none
-  claim game.talks.draft is none and game.day == before.day + 1
+  claim game.talks.draft is none and game.day == before.day + 1 and game.bargain == before.bargain
   claim before.today.cover == :nothing or game.today.cover == :nothing
   claim blinks_owed(game)
     <= max(blinks_owed(before) - if before.today.cover == :nothing { 1 } else { 0 }, 0)
@@ -62,7 +62,7 @@ spec fn treaty_count(game: Game) -> Int {
 fn add_treaty(edit game: Game) {
   spec before = old game
   proved require blinks_owed(game) == 0
-  claim blinks_owed(game) == 0 and game.day <= before.day + 17
+  claim blinks_owed(game) == 0 and game.day <= before.day + 17 and game.bargain == before.bargain
   claim treaty_count(game) == min(treaty_count(before) + 1, 3)
 
   if game.is_at_peace() { return }
@@ -93,7 +93,7 @@ table odd_day_of(matter: Matter) -> Int {
 fn give_way(edit game: Game, days: Int) {
   spec before = old game
   proved require days >= 1
-  claim game.day == before.day + days and game.keeps_agenda()
+  claim game.day == before.day + days and game.keeps_agenda() and game.bargain == before.bargain
   claim game.talks.draft is none and game.talks.seen.is_empty()
   claim game.relations.goodwill >= min(before.relations.goodwill + days, 10)
   claim blinks_owed(game) <= blinks_owed(before)
@@ -105,7 +105,7 @@ fn give_way(edit game: Game, days: Int) {
   }
 
   for done in 0..days {
-    invariant game.day == before.day + done
+    invariant game.day == before.day + done and game.bargain == before.bargain
     invariant if done > 0 {
       game.keeps_agenda() and game.talks.draft is none and game.talks.seen.is_empty()
     }
@@ -130,6 +130,14 @@ pub fn win_turns(edit game: Game) {
 
   make_peace(edit game)
   win_respect(edit game)
+
+  // Turns on one half of a bargain leave the other with no treaty, so peace has to be made again.
+  if game.bargain is some(bargain) {
+    propose_turns(edit game, bargain.yours)
+    make_peace(edit game)
+    win_respect(edit game)
+  }
+
   propose_turns(edit game, :hallway)
   propose_turns(edit game, :radiator)
   propose_turns(edit game, :bowl)
@@ -143,13 +151,13 @@ spec fn lacks_only_goodwill(game: Game) -> Bool {
 
 fn win_respect(edit game: Game) {
   proved require game.is_at_peace() and blinks_owed(game) == 0
-  claim lacks_only_goodwill(game)
+  claim lacks_only_goodwill(game) and game.bargain == (old game).bargain
   claim Game.act never returned :breach
 
   give_way(edit game, 1)  // This clears the table, so that a push won't make a blink false.
   for done in 0..respect_price(:single(:turns)) {
     invariant game.is_at_peace() and blinks_owed(game) == 0 and game.talks.seen.is_empty()
-    invariant game.relations.respect >= done
+    invariant game.relations.respect >= done and game.bargain == (old game).bargain
 
     _ = game.act(if game.entitled() == :her { :yield } else { :push })
   }
@@ -158,10 +166,13 @@ fn win_respect(edit game: Game) {
 fn propose_turns(edit game: Game, matter: Matter) {
   spec before = old game
   proved require lacks_only_goodwill(game)
-  claim lacks_only_goodwill(game)
+  proved require game.bargain is none or game.bargain?.yours == matter
+  claim game.bargain is none
   claim Game.act never returned :breach
-  claim every other: Matter {
-    game.terms_on(other) == if other == matter { :turns } else { before.terms_on(other) }
+  claim if before.bargain is none {
+    lacks_only_goodwill(game) and every other: Matter {
+      game.terms_on(other) == if other == matter { :turns } else { before.terms_on(other) }
+    }
   }
 
   if game.terms_on(matter) == :turns { return }
@@ -170,6 +181,7 @@ fn propose_turns(edit game: Game, matter: Matter) {
   // The seed decides how long this wait is, so it isn't proved to end. But she stays ready to sign.
   while game.matter() != matter or game.today.cover != :nothing {
     invariant lacks_only_goodwill(game) and game.relations.goodwill == 10
+    invariant game.bargain == before.bargain
     invariant every other: Matter { game.terms_on(other) == before.terms_on(other) }
 
     give_way(edit game, 1)
