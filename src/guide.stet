@@ -49,6 +49,18 @@ pub fn help() -> List<Text> {
     any breach makes the blink false, even if you didn't blink that day.
     A raised tail is false only if you push.
 
+    BARGAINS trade one matter for another. With tail up, point your paw at
+    another matter than today's. With ears flat, today's is yours and the other
+    hers. With ears aside, it's the reverse. She has to see that tail and those
+    ears, and each of you has to get something new.
+    Your word has to be above two thirds. It's her trust in all your signals
+    together, and the last row of `status`. True signals can always mend it.
+    She ranks the hallway 0, the radiator 1 and the bowl 2. She needs respect 4,
+    and goodwill 5, plus the rank of your matter, minus the rank of hers, give or
+    take her mood.
+    A bargain is one treaty. If you break it, or you both sign anything new on
+    either of its matters, all of it ends.
+
     ASK: look, status (her trust, and your treaties), help, quit
     """.lines()
     .map(line => Text(line))
@@ -113,4 +125,13 @@ test "the help says what keeping a treaty wins, and how long her tail binds her"
   told = help().join(" ")
   expect told.contains("keeping a treaty on her turn wins 1 respect, if that's below 4.")
   expect told.contains("what she will do if you act next, and binds her no longer than that.")
+}
+
+test "the help explains the paw, the player's word, her ranking and how a bargain ends" {
+  told = help().map(line => Text(line.trim())).join(" ")
+  expect told.contains("point your paw at another matter than today's.")
+  expect told.contains("Your word has to be above two thirds.")
+  expect told.contains("She ranks the hallway 0, the radiator 1 and the bowl 2.")
+  expect told.contains("sign anything new on either of its matters, all of it ends.")
+  expect help().all(line => line.size <= 80)
 }
