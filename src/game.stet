@@ -190,8 +190,10 @@ pub fn Game.show(edit self, pose: Pose) -> Exchange {
     }
   }
 
-  // She answers the latest pose.
-  claim if @day == before.day { @talks.latest == Sight(pose, before.today.cover) }
+  // She answers the latest pose. The paw has had its say once she has replied, so it isn't kept.
+  claim if @day == before.day {
+    @talks.latest == Sight(Pose { ..pose, paw: none }, before.today.cover)
+  }
 
   // A treaty is made exactly when the player assents to a deal that she accepts. It has those
   // terms, and under a treaty of turns, hers comes first. If it takes a matter from a bargain, the
@@ -217,6 +219,31 @@ pub fn Game.show(edit self, pose: Pose) -> Exchange {
   claim match signed {
     some(:bargain(bargain)) => @bargain == bargain
     else => @bargain == if ends_bargain { none } else { before.bargain }
+  }
+
+  // However a bargain comes to an end, neither cat is left with its half.
+  claim if before.bargain is some(ended) and @bargain != ended {
+    @terms_on(ended.yours) != :you_first and @terms_on(ended.hers) != :she_first
+  }
+
+  // A bargain begins only if both cats assent to just that one. It gives each something new, and
+  // the player's word was good.
+  claim if @bargain is some(begun) and before.bargain != begun {
+    asked == :bargain(begun)
+      and result.her_assent() == :bargain(begun)
+      and before.terms_on(begun.yours) != :you_first
+      and before.terms_on(begun.hers) != :she_first
+      and before.memory.has_good_word()
+  }
+
+  // A blink at a bargain signs that bargain or nothing.
+  claim if asked is some(:bargain(meant)) {
+    @bargain == meant or (@treaties == before.treaties and @bargain == before.bargain)
+  }
+
+  // A bargain is only put on the table by the player's proposal.
+  claim if @talks.draft is some(:bargain(_)) {
+    @talks.draft == visible_assent(Pose { ..pose, eyes: :blink }, hidden, before.matter(), none)
   }
 
   // A signing ends the day, and costs 3 goodwill.
@@ -285,7 +312,7 @@ pub fn Game.show(edit self, pose: Pose) -> Exchange {
 }
 
 fn Game.answer(edit self, yours: Sight) -> Exchange {
-  @talks.latest = yours
+  @talks.latest = Sight(Pose { ..yours.pose, paw: none }, @today.cover)
   @talks.seen.extend(yours.pose.gestures())
   draft = @talks.draft.take()
   reply = @position().answer(yours, draft) else rival.posture(@her_plan(), @today.mood)
@@ -443,6 +470,8 @@ pub fn Game.act(edit self, conduct: Conduct) -> Outcome {
     (some(:you), :hold) => :she_kept_treaty
     _ => outcome_of(conduct, @her_plan())
   }
+
+  prove if conduct == :hold and not is_breach { outcome.goodwill == 0 }
 
   // On her day under a treaty, the blink that sealed it is put to the test.
   if @entitled() == :her { @talks.seen.add(:blink) }

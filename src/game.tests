@@ -1,6 +1,6 @@
 import ./helpers { all_bargains, pose_of }
 import ./memory { Record }
-import ./peace { make_peace, win_turns }
+import ./peace { make_peace, mend_word, win_turns }
 import ./rival { Mood }
 import ./sight { Cover }
 
@@ -215,6 +215,26 @@ test "the proof's doormat gets to the end, after any history" (seed: Seed, moves
   game.play(moves)
   make_peace(edit game)
   expect game.is_at_peace()
+}
+
+test "true signals mend the player's word, after any history" (seed: Seed, moves: List<Move>) {
+  var game = Game(seed)
+  game.play(moves)
+  mend_word(edit game)
+  expect game.memory.word().chances * 3 > game.memory.word().out_of * 2
+}
+
+test "a daily bluffer can have every treaty but a bargain, until that word is mended" {
+  var game = Game(u32(each(0..10)))
+  for _ in 0..100 { game.play([:show([:flat, :lashing]), :act(:yield)]) }
+  win_turns(edit game)
+  while game.today.cover != :nothing { _ = game.act(:yield) }
+  expect game.position().objection(:bargain(each(all_bargains()))) == :doubts_word
+
+  mend_word(edit game)
+  while game.matter() != :hallway or game.today.cover != :nothing { _ = game.act(:yield) }
+  game.play([:offer(is_yours: true, paw: :bowl, blinks: true)])
+  expect game.bargain == Bargain { yours: :hallway, hers: :bowl }
 }
 
 // The proof doesn't say that a matter ever comes up without cover.

@@ -54,8 +54,7 @@ pub fn Memory.trust(self, gesture: Gesture) -> Trust { @record(gesture).trust() 
 
 // The totals of her whole ledger.
 pub fn Memory.totals(self) -> Record {
-  claim result.kept == Gesture.all.sum(gesture => @record(gesture).kept)
-  claim result.bluff_count() == Gesture.all.sum(gesture => @record(gesture).bluff_count())
+  claim result.kept == @true_count() and result.bluff_count() == @false_count()
 
   var totals = Record {}
   for gesture in Gesture.all {
@@ -68,7 +67,23 @@ pub fn Memory.totals(self) -> Record {
 }
 
 // The player's word is her trust in all of their signals, as if those were one gesture.
-pub fn Memory.word(self) -> Trust { @totals().trust() }
+pub fn Memory.word(self) -> Trust {
+  claim result.chances == 4 + @true_count()
+  claim result.out_of == 6 + @true_count() + 2 * @false_count()
+
+  @totals().trust()
+}
+
+pub spec fn Memory.true_count(self) -> Int { Gesture.all.sum(gesture => @record(gesture).kept) }
+
+pub spec fn Memory.false_count(self) -> Int {
+  Gesture.all.sum(gesture => @record(gesture).bluff_count())
+}
+
+// Whether the player's word is above two thirds.
+pub spec fn Memory.has_good_word(self) -> Bool {
+  3 * (4 + @true_count()) > 2 * (6 + @true_count() + 2 * @false_count())
+}
 
 // When a signal proves false. This is written out apart from the gestures' table, to check it.
 pub spec fn is_false(gesture: Gesture, conduct: Conduct, is_breach: Bool) -> Bool {

@@ -79,7 +79,7 @@ fn add_treaty(edit game: Game) {
   give_way(edit game, 10 + (odd_day_of(open) - game.day - 10).floor_mod(6))
   if game.today.cover != :nothing { give_way(edit game, 1) }
   prove not game.treaties.has(game.matter())
-  prove game.position().objection(:single(:she_first)) is none
+  prove if game.position() returns position { position.objection(:single(:she_first)) is none }
   _ = game.show(Pose { ears: :aside, tail: :up, eyes: :blink })
 }
 
@@ -188,4 +188,35 @@ fn propose_turns(edit game: Game, matter: Matter) {
   }
 
   _ = game.show(Pose { tail: :up, eyes: :blink })
+}
+
+// This plays a cat who only promises to yield, and does, until its word is good.
+pub fn mend_word(edit game: Game) {
+  claim game.memory.has_good_word()
+  claim terminates
+  claim Game.act never returned :breach
+
+  give_way(edit game, 1)  // This clears the table of what was promised before.
+  totals = game.memory.totals()
+  owed = max(4 * totals.bluff_count() + 1 - totals.kept, 0)
+  for paid in 0..owed {
+    invariant game.talks.seen.is_empty()
+    invariant game.memory.true_count() >= totals.kept + paid
+    invariant game.memory.false_count() == totals.bluff_count()
+
+    promise_and_yield(edit game)
+  }
+}
+
+// Cover hides only one part, so she sees the ears or the tail.
+fn promise_and_yield(edit game: Game) {
+  spec before = old game
+  proved require game.talks.seen.is_empty()
+  claim game.talks.seen.is_empty()
+  claim game.memory.true_count() > before.memory.true_count()
+  claim game.memory.false_count() == before.memory.false_count()
+  claim Game.act never returned :breach
+
+  _ = game.show(Pose { ears: :aside, tail: :low })
+  _ = game.act(:yield)
 }

@@ -19,6 +19,23 @@ pub fn hidden_part_is_ignored(game: Game, one: Pose, other: Pose) -> ProofOnly<B
   proof_only(first_exchange == second_exchange and identical(first, second))
 }
 
+// Unless it makes a bargain of a proposal, the paw changes nothing for her. She gives the same
+// reply, and it leaves the same game.
+pub fn idle_paw_is_ignored(game: Game, pose: Pose) -> ProofOnly<Bool> {
+  proved require game.today.cover.hides is some(:ears | :tail)
+    or pose.tail != :up
+    or pose.ears is not some(:flat | :aside)
+    or pose.paw == game.matter()
+  claim result
+
+  var first = copy game, second = copy game
+  with_paw = first.show(pose)
+  without = second.show(Pose { ..pose, paw: none })
+  prove with_paw.agreement() == without.agreement()
+  prove with_paw.hers == without.hers
+  proof_only(with_paw.hers == without.hers and identical(first, second))
+}
+
 // The figure in her ledger is just how much she expects the conduct that a lone gesture promises.
 pub proof fn ledger_is_what_she_expects(
   memory: Memory,
