@@ -487,7 +487,7 @@ pub fn Game.act(edit self, conduct: Conduct) -> Outcome {
 }
 
 fn Game.end_day(edit self, outcome: Outcome) {
-  claim @keeps_agenda()
+  claim @day == old @day + 1 and @keeps_agenda()
 
   @relations = @relations.after(outcome)
   if outcome.first == :you { @score.you += 1 }
