@@ -25,6 +25,18 @@ echo status >> bluffs
 expect_text out '=== Day 100001:'
 awk 'length > 80 { print "too wide: " $0; exit 1 }' out
 
+# Tens of thousands of days of making, keeping, replacing and breaking bargains, just as narrow.
+for paw in hallway radiator bowl; do
+  printf 'aside\nlow\naway\nshow\nyield\nhold\nyield\n'
+  printf '%s\nup\npaw %s\nblink\nshow\nrelax\n' aside "$paw" flat "$paw"
+  printf 'aside\nlow\nblink\nshow\nyield\n%.0s' 1 2 3 4 5 6 7
+done > round
+yes "$(cat round)" | head -n 500000 > bargains
+"$PROGRAM" --seed 1 < bargains > out
+expect_text out 'SIGNED: the Grand Bargain.'
+expect_text out 'The Grand Bargain is at an end'
+awk 'length > 80 { print "too wide: " $0; exit 1 }' out
+
 # A line of ten megabytes is only nonsense.
 head -c 10000000 /dev/zero | tr '\0' 'm' | "$PROGRAM" > out
 expect_text out 'No cat has ever done that.'
