@@ -20,6 +20,9 @@ day, `ears aside` and then `tail lashing` gives:
         my tail is most insistent on this, by 'after' I may, in certain
         respects, mean 'before'."
 
+If your word is good, you can trade one matter for another in a Grand Bargain. On a hallway day,
+`ears flat`, `tail up` and `paw bowl` propose that the hallway be yours, and the bowl hers.
+
 ## What's proved
 
 The proofs hold for any state of the game, and for every move that doesn't crash. They go from a
@@ -30,8 +33,9 @@ your subtitle and the words of a treaty's reminder.
   today's matter, cover and draft, and from nothing else. The compiler checks that neither cat's
   subtitle uses a clock, chance or other input.
 - **What she sees.** Two poses that differ only in a part that she can't see get the same reply, and
-  leave the game in the same state. Only showing and acting change the game. A blink or a raised
-  tail lasts for one showing.
+  leave the game in the same state. So do two that differ only in the paw, unless it proposes a
+  bargain. Only showing and acting change the game. A blink, a raised tail or a paw lasts for one
+  showing.
 - **Trust.** When you act, her trust falls in each signal that she saw that day and that proved
   false. Breaking a treaty, even without a push, proves your blink false. A raised tail is false
   only if you push. Trust falls at no other time. It's an exact fraction, so the percentage on the
@@ -46,9 +50,16 @@ your subtitle and the words of a treaty's reminder.
   start. She will sign any draft that she leaves on the table, and never reopens a treaty herself.
   If she objects that goodwill or respect is lacking, it is, and the level that she needs is at most
   10.
-- **Keeping treaties.** A treaty ends only if you take her turn or you both replace it. On your turn
-  she lets you through, and turns alternate, starting with hers. The reminder of a treaty says to
-  yield on her turn, and to hold on yours.
+- **Keeping treaties.** A treaty ends only if you take her turn, or you both sign a new one on a
+  matter that it covers. On your turn she lets you through, and turns alternate, starting with hers.
+  The reminder of a treaty says to yield on her turn, and to hold on yours.
+- **Bargains.** A bargain begins only if you both assent to just those two matters, that way round,
+  it gives each of you something new, and your word is above two thirds. She never proposes one.
+  Your blink at a bargain signs that bargain or nothing. While it stands, each half is that cat's
+  precedence, and when it ends, neither cat is left with its half.
+- **Your word** is trust worked out from the totals of her whole ledger. From any game, true signals
+  can bring it above two thirds, without breaking a treaty. That she then signs a bargain is only
+  tested.
 - **Costs.** A signing costs 3 goodwill. A breach or a push costs some, and yielding wins some, as
   far as the gauge goes. Keeping a treaty on her turn wins 1 respect if that's below 4, and
   otherwise none. She is prickly on the day after a scuffle or a breach.
@@ -68,19 +79,20 @@ your subtitle and the words of a treaty's reminder.
 - The wording of the subtitles and how it's broken into lines, that your subtitle assents to just
   what gets signed, and that hers, and yours under `look`, are given the right pose and situation.
 - That the rest of the screen agrees with the game: her pose, her forecast, the ledger, the verdicts,
-  her reasons, the warning of an unshown pose and the epilogue, and that each morning prints the
-  reminder. Most of the jokes have no test.
+  her reasons and their order, the warning of an unshown pose, what each half of a bargain is in
+  exchange for, the news of its end and the epilogue, and that each morning prints the reminder.
+  Most of the jokes have no test.
 - That her trust falls for just what `help` says that a signal rules out.
 - What each course is worth to her in each mood and on each errand, when her ears bluff, the goodwill
   and respect that she asks for, and which offer she prefers.
 - The exact size of the other changes in goodwill and respect, for every ending and from any levels.
 - That a patient player can make peace after any history, and win treaties of turns after a hundred
   days of lies.
-- That every move is saved, and that a saved game reads back, keeps its seed and the pose that she
-  last saw, survives a crash, and isn't overwritten by a second sitting. One game from an earlier
-  version is read too.
+- That every move is saved, and that a saved game reads back, keeps its seed, the pose that she last
+  saw and a drafted or signed bargain, survives a crash, and isn't overwritten by a second sitting.
+  Games and drafts from an earlier version are read too.
 
 ## What's checked at run time
 
-A saved file's shape and counts are checked as it's read, but nothing stops you from forging a treaty
-in it. Arithmetic is checked for overflow.
+A saved file's shape and counts are checked as it's read, and so is that a bargain has both halves.
+But nothing stops you from forging a treaty in it. Arithmetic is checked for overflow.
