@@ -344,6 +344,15 @@ fn Game.sign(edit self, deal: Deal) {
 
 // Ends any treaty on this matter. A bargain is one treaty, so its other half goes too.
 fn Game.end_treaty(edit self, matter: Matter) {
+  spec before = old self
+  spec other_half = before.traded_for(matter)
+  claim identical(self, Game { ..before, treaties: @treaties, bargain: @bargain })
+  claim @bargain == if other_half is none { before.bargain } else { none }
+  claim every subject: Matter {
+    is_ended = subject == matter or other_half == subject
+    @treaties.get(subject) == if is_ended { none } else { before.treaties.get(subject) }
+  }
+
   if @traded_for(matter) is some(other) {
     @bargain = none
     _ = @treaties.swap_remove(other)
