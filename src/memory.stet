@@ -139,6 +139,13 @@ pub fn Memory.note_bluff(edit self, gesture: Gesture, conduct: Conduct) {
   @records.get_or_insert(gesture, Record {}).bluffs[Int(conduct)] += 1
 }
 
+// Starts a fresh page for each gesture that has bluffed her. But only a bluff may lower her trust,
+// so one that she trusts more than a new gesture keeps its page.
+pub fn Memory.grant_amnesty(edit self) {
+  fresh = Record {}.trust()
+  @records.retain((_, record) => record.bluff_count() == 0 or fresh.is_below(record.trust()))
+}
+
 // What one part tells her of this conduct. A part that's relaxed or hidden favors none.
 pub spec fn Memory.weight(self, part: Gesture?, conduct: Conduct) -> Int {
   claim result >= 1
