@@ -180,8 +180,9 @@ pub fn Game.show(edit self, pose: Pose) -> Exchange {
   spec before = old self
   spec hidden = before.today.cover.hides
 
-  // She takes note of exactly the gestures that she can see, and judges none of them yet.
-  claim identical(@memory, before.memory)
+  // She takes note of exactly the gestures that she can see, and judges none of them yet. Only a
+  // signing that brings peace touches her ledger.
+  claim if before.is_at_peace() or not @is_at_peace() { identical(@memory, before.memory) }
   claim if @day == before.day {
     every gesture: Gesture {
       @talks.seen.has(gesture)
@@ -319,7 +320,9 @@ fn Game.answer(edit self, yours: Sight) -> Exchange {
   exchange = Exchange { matter: @matter(), draft, yours, hers: Sight(reply, @today.cover) }
   @talks.draft = exchange.her_assent()
   if exchange.agreement() is some(deal) {
+    was_at_peace = @is_at_peace()
     @sign(deal)
+    if @is_at_peace() and not was_at_peace { @memory.grant_amnesty() }
     @end_day(:signing)
   }
 

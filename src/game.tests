@@ -224,8 +224,19 @@ test "true signals mend the player's word, after any history" (seed: Seed, moves
   expect game.memory.word().chances * 3 > game.memory.word().out_of * 2
 }
 
-test "a daily bluffer can have every treaty but a bargain, until that word is mended" {
+test "a daily bluffer can have a bargain as soon as there's peace, with no word to mend" {
   var game = Game(u32(each(0..10)))
+  for _ in 0..100 { game.play([:show([:flat, :lashing]), :act(:yield)]) }
+  expect game.memory.word().percent() == 1  // 4 in about 350, since cover hid some bluffs.
+  win_turns(edit game)
+  while game.matter() != :hallway or game.today.cover != :nothing { _ = game.act(:yield) }
+  game.play([:offer(is_yours: true, paw: :bowl, blinks: true)])
+  expect game.bargain == Bargain { yours: :hallway, hers: :bowl }
+}
+
+test "a peacetime bluffer can have every treaty but a bargain, until that word is mended" {
+  var game = Game(u32(each(0..10)))
+  make_peace(edit game)
   for _ in 0..100 { game.play([:show([:flat, :lashing]), :act(:yield)]) }
   win_turns(edit game)
   while game.today.cover != :nothing { _ = game.act(:yield) }

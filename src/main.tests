@@ -397,3 +397,107 @@ test "a bargain replaces two treaties, and a new treaty on one of its matters en
     expect resume(parts, input) == CommandResult { stdout: bargain_replaced.utf8_lossy() }
   })
 }
+
+const amnesty_declared: [u8] = embed "../test/amnesty-declared.txt"
+const amnesty_saved: [u8] = embed "../test/amnesty-saved.txt"
+
+test "the third treaty brings an amnesty, and the next sitting judges a fresh page as new"
+    with scenarios {
+  saved = """
+    \{"seed":6,"day":19,"today":\{"errand":"patrol","mood":"brisk","cover":"nothing"},
+    "relations":\{"goodwill":10,"respect":5},"score":\{"you":4,"her":9},
+    "memory":\{"records":[["lashing",\{"kept":1,"bluffs":[5,1,0]}],["blink",\{"kept":5}],
+      ["flat",\{"bluffs":[6,0,0]}],["low",\{"kept":3}]]},
+    "treaties":[["radiator",\{"terms":"turns","entitled":"her"}],
+      ["bowl",\{"terms":"turns","entitled":"her"}]]}
+    """
+  input = "ears aside\ntail up\npaw bowl\nshow\nrelax\nstatus\ntail up\nslow blink\nshow\nstatus\n"
+  with_game(() => {
+    write_file("cats", saved_with(saved))
+    expect run_command("cats", input: input)
+      == CommandResult { stdout: amnesty_declared.utf8_lossy() }
+    expect run_command("cats", input: "status\nears flat\nshow\nyield\n")
+      == CommandResult { stdout: amnesty_saved.utf8_lossy() }
+  })
+}
+
+const amnesty_short_of_peace: [u8] = embed "../test/amnesty-short-of-peace.txt"
+
+test "a signing that leaves a matter unsettled brings no amnesty" with scenarios {
+  saved = """
+    \{"seed":11,"day":13,"today":\{"errand":"patrol","mood":"brisk","cover":"nothing"},
+    "relations":\{"goodwill":8,"respect":4},"score":\{"you":2,"her":6},
+    "memory":\{"records":[["blink",\{"kept":3}],["staring",\{"bluffs":[2,1,0]}]]},
+    "treaties":[["bowl",\{"terms":"she_first","entitled":"her"}]]}
+    """
+  with_game(() => {
+    write_file("cats", saved_with(saved))
+    expect run_command("cats", input: "tail up\nslow blink\nshow\nstatus\n")
+      == CommandResult { stdout: amnesty_short_of_peace.utf8_lossy() }
+  })
+}
+
+const amnesty_already_at_peace: [u8] = embed "../test/amnesty-already-at-peace.txt"
+
+test "neither opening a game that's at peace nor signing new terms in it brings an amnesty"
+    with scenarios {
+  saved = """
+    \{"seed":6,"day":25,"today":\{"errand":"patrol","mood":"gracious","cover":"nothing"},
+    "relations":\{"goodwill":9,"respect":4},"score":\{"you":5,"her":14},
+    "memory":\{"records":[["blink",\{"kept":8}],["aside",\{"kept":2,"bluffs":[0,3,1]}]]},
+    "treaties":[["hallway",\{"terms":"she_first","entitled":"her"}],
+      ["radiator",\{"terms":"turns","entitled":"her"}],
+      ["bowl",\{"terms":"turns","entitled":"her"}]]}
+    """
+  with_game(() => {
+    write_file("cats", saved_with(saved))
+    expect run_command("cats", input: "status\ntail up\nslow blink\nshow\nstatus\n")
+      == CommandResult { stdout: amnesty_already_at_peace.utf8_lossy() }
+  })
+}
+
+const amnesty_by_bargain: [u8] = embed "../test/amnesty-by-bargain.txt"
+const amnesty_again: [u8] = embed "../test/amnesty-again.txt"
+
+test "a bargain can bring an amnesty, and a peace that's lost and made again brings another"
+    with scenarios {
+  saved = """
+    \{"seed":9,"day":31,"today":\{"errand":"patrol","mood":"brisk","cover":"nothing"},
+    "relations":\{"goodwill":7,"respect":6},"score":\{"you":8,"her":15},
+    "memory":\{"records":[["narrowed",\{"bluffs":[1,0,0]}],["up",\{"kept":1,"bluffs":[0,0,1]}],
+      ["blink",\{"kept":20}],["low",\{"kept":14}],["aside",\{"kept":12}],
+      ["flat",\{"kept":2,"bluffs":[1,0,0]}],["wrapped",\{"bluffs":[1,0,1]}],
+      ["forward",\{"kept":3,"bluffs":[1,0,0]}]]},
+    "treaties":[["radiator",\{"terms":"turns","entitled":"her"}]]}
+    """
+  later = "eyes staring\nshow\nyield\nyield\ntail up\nslow blink\nshow\n"
+    + "yield\nyield\nyield\ntail up\nslow blink\nshow\nstatus\n"
+  with_game(() => {
+    write_file("cats", saved_with(saved))
+    expect run_command("cats", input: "ears flat\ntail up\npaw bowl\nslow blink\nshow\nstatus\n")
+      == CommandResult { stdout: amnesty_by_bargain.utf8_lossy() }
+    expect run_command("cats", input: later) == CommandResult { stdout: amnesty_again.utf8_lossy() }
+  })
+}
+
+test "an amnesty never costs trust, so she will still sign on a blink that was once false"
+    with scenarios {
+  saved = """
+    \{"day":25,"today":\{"errand":"patrol","mood":"brisk","cover":"nothing"},
+    "relations":\{"goodwill":10,"respect":5},
+    "memory":\{"records":[["blink",\{"kept":20,"bluffs":[0,0,1]}],
+      ["aside",\{"kept":5,"bluffs":[0,1,0]}],["low",\{"kept":4,"bluffs":[0,1,0]}]]},
+    "treaties":[["radiator",\{"terms":"she_first","entitled":"her"}],
+      ["bowl",\{"terms":"she_first","entitled":"her"}]]}
+    """
+  with_game(() => {
+    write_file("cats", saved_with(saved))
+    told = run_command("cats", input: "tail up\nslow blink\nshow\nstatus\n").stdout
+    expect told.contains("\nAn amnesty is declared. She starts a fresh page for: tail low.\n")
+    expect told.contains("ears aside     I'll yield       5      1    69%")
+    expect told.contains("tail low       I'll yield       0      0    66%")
+    expect told.contains("slow blink     I won't push    20      1    85%")
+    expect run_command("cats", input: "tail up\nslow blink\nshow\n").stdout
+      .contains("SIGNED: the Radiator Accord.")
+  })
+}

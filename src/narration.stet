@@ -80,15 +80,28 @@ fn forecast(game: Game, sight: Sight) -> Text {
 
 // Tells how the day ended, given the game from just before and just after.
 pub fn evening(before: Game, after: Game, outcome: Outcome) -> List<Text> {
-  paragraph(ending(outcome, before.day % 2 == 0))
-    + treaty_narration.end_of_bargain(before, after)
-    + Gesture.all.filter_map(gesture => verdict(before, after, gesture))
-    + [relations(before.relations, after.relations)]
-    + if outcome is :signing and after.is_at_peace() {
-      treaty_narration.epilogue(after)
-    } else {
-      []
-    }
+  opening =
+    paragraph(ending(outcome, before.day % 2 == 0)) + treaty_narration.end_of_bargain(before, after)
+  gauges = relations(before.relations, after.relations)
+  if outcome is not :signing {
+    return opening + Gesture.all.filter_map(gesture => verdict(before, after, gesture)) + [gauges]
+  }
+
+  // A signing judges no signal, so any change in her ledger is an amnesty's.
+  opening
+    + [gauges]
+    + amnesty(changed_gestures(before, after))
+    + if after.is_at_peace() { treaty_narration.epilogue(after) } else { [] }
+}
+
+fn changed_gestures(before: Game, after: Game) -> List<Gesture> {
+  Gesture.all.filter(gesture => after.memory.record(gesture) != before.memory.record(gesture))
+}
+
+fn amnesty(pardoned: [Gesture]) -> List<Text> {
+  if pardoned.is_empty() { return [] }
+  names = pardoned.map(gesture => gesture.label()).join(", ")
+  paragraph("An amnesty is declared. She starts a fresh page for: {names}.")
 }
 
 table ending(outcome: Outcome, is_even_day: Bool) -> Str {

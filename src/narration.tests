@@ -128,6 +128,10 @@ test "the epilogue's title says who goes first in more matters, for every set of
   expect told.ends_with("to keep the peace or improve its terms, or quit.") == (yours < 3)
 }
 
+test "an amnesty with no gesture to name isn't mentioned" {
+  expect signing(:turns, [:hallway, :bowl]).contains("respect 10/10  *** PEACE IN OUR HALLWAY")
+}
+
 const bowl_for_radiator = Bargain { yours: :bowl, hers: :radiator }
 const radiator_for_bowl = Bargain { yours: :radiator, hers: :bowl }
 
