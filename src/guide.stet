@@ -61,6 +61,9 @@ pub fn help() -> List<Text> {
     A bargain is one treaty. If you break it, or you both sign anything new on
     either of its matters, all of it ends.
 
+    An AMNESTY comes with the signing that brings peace: she starts a fresh page
+    for each gesture that has bluffed her, unless she trusts it more than a new one.
+
     ASK: look, status (her trust, and your treaties), help, quit
     """.lines()
     .map(line => Text(line))
@@ -134,4 +137,10 @@ test "the help explains the paw, the player's word, her ranking and how a bargai
   expect told.contains("She ranks the hallway 0, the radiator 1 and the bowl 2.")
   expect told.contains("sign anything new on either of its matters, all of it ends.")
   expect help().all(line => line.size <= 80)
+}
+
+test "the help says when there's an amnesty, and for which gestures" {
+  told = help().join(" ")
+  expect told.contains("An AMNESTY comes with the signing that brings peace")
+  expect told.contains("each gesture that has bluffed her, unless she trusts it more than a new")
 }
