@@ -180,9 +180,7 @@ pub fn Game.show(edit self, pose: Pose) -> Exchange {
   spec before = old self
   spec hidden = before.today.cover.hides
 
-  // She takes note of exactly the gestures that she can see, and judges none of them yet. Only a
-  // signing that brings peace touches her ledger.
-  claim if before.is_at_peace() or not @is_at_peace() { identical(@memory, before.memory) }
+  // She takes note of exactly the gestures that she can see.
   claim if @day == before.day {
     every gesture: Gesture {
       @talks.seen.has(gesture)
@@ -260,6 +258,21 @@ pub fn Game.show(edit self, pose: Pose) -> Exchange {
     @day == before.day and @today == before.today and @relations == before.relations
   }
 
+  // She judges no gesture yet. Her ledger changes only by the amnesty of a signing that brings
+  // peace.
+  claim if is_agreed and @is_at_peace() and not before.is_at_peace() {
+    every gesture: Gesture {
+      @memory.record(gesture).is_pardon_of(before.memory.record(gesture))
+    }
+  } else {
+    identical(@memory, before.memory)
+  }
+
+  // Making peace never costs the player any trust.
+  claim every gesture: Gesture {
+    not @memory.trust(gesture).is_below(before.memory.trust(gesture))
+  }
+
   // Whatever her reasons, no treaty comes about unless each cat has seen the other blink, and hers
   // wasn't at a counteroffer.
   claim if @treaties != before.treaties or @bargain != before.bargain {
@@ -330,6 +343,27 @@ fn Game.answer(edit self, yours: Sight) -> Exchange {
 }
 
 fn Game.sign(edit self, deal: Deal) {
+  spec before = old self
+  spec today = before.matter()
+  spec ends_bargain = before.bargain is some(standing)
+    and (terms_under(deal, today, standing.yours) is not none
+      or terms_under(deal, today, standing.hers) is not none)
+  claim identical(self, Game { ..before, treaties: @treaties, bargain: @bargain })
+  claim match deal {
+    :bargain(bargain) => @bargain == bargain
+    :single(_) => @bargain == if ends_bargain { none } else { before.bargain }
+  }
+
+  claim every matter: Matter {
+    if terms_under(deal, today, matter) is some(terms) {
+      @treaties.get(matter) == Treaty(terms)
+    } else if ends_bargain and before.traded_for(matter) is not none {
+      not @treaties.has(matter)
+    } else {
+      @treaties.get(matter) == before.treaties.get(matter)
+    }
+  }
+
   match deal {
     :single(terms) => {
       @end_treaty(@matter())

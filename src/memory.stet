@@ -139,9 +139,18 @@ pub fn Memory.note_bluff(edit self, gesture: Gesture, conduct: Conduct) {
   @records.get_or_insert(gesture, Record {}).bluffs[Int(conduct)] += 1
 }
 
+// Whether this is the earlier record after an amnesty. Four true signals make up for a false one,
+// so a record with more than that is better than a fresh page.
+pub spec fn Record.is_pardon_of(self, earlier: Record) -> Bool {
+  bluffs = earlier.bluff_count()
+  self == if bluffs > 0 and earlier.kept <= 4 * bluffs { Record {} } else { earlier }
+}
+
 // Starts a fresh page for each gesture that has bluffed her. But only a bluff may lower her trust,
 // so one that she trusts more than a new gesture keeps its page.
 pub fn Memory.grant_amnesty(edit self) {
+  claim every gesture: Gesture { @record(gesture).is_pardon_of((old self).record(gesture)) }
+
   fresh = Record {}.trust()
   @records.retain((_, record) => record.bluff_count() == 0 or fresh.is_below(record.trust()))
 }

@@ -95,6 +95,10 @@ pub fn evening(before: Game, after: Game, outcome: Outcome) -> List<Text> {
 }
 
 fn changed_gestures(before: Game, after: Game) -> List<Gesture> {
+  claim every gesture: Gesture {
+    result.has(gesture) == (after.memory.record(gesture) != before.memory.record(gesture))
+  }
+
   Gesture.all.filter(gesture => after.memory.record(gesture) != before.memory.record(gesture))
 }
 

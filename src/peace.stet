@@ -187,7 +187,9 @@ fn propose_turns(edit game: Game, matter: Matter) {
     give_way(edit game, 1)
   }
 
+  prove if game.position() returns position { position.objection(:single(:turns)) is none }
   _ = game.show(Pose { tail: :up, eyes: :blink })
+  prove game.terms_on(matter) == :turns
 }
 
 // This plays a cat who only promises to yield, and does, until its word is good.

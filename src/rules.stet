@@ -1,4 +1,4 @@
-// Proofs of the rules that compare two calls. Nothing calls these.
+// Proofs of the rules that compare two calls, or follow from a move's claims. Nothing calls these.
 import ./game { Game }
 import ./memory { Memory, is_false }
 import ./pose { Conduct, Gesture, Part, Pose }
@@ -34,6 +34,27 @@ pub fn idle_paw_is_ignored(game: Game, pose: Pose) -> ProofOnly<Bool> {
   prove with_paw.agreement() == without.agreement()
   prove with_paw.hers == without.hers
   proof_only(with_paw.hers == without.hers and identical(first, second))
+}
+
+// However bad the player's word was, making peace leaves it good enough for a bargain. No page is
+// left that's worse than a fresh one, and the blink that she signed on is better.
+pub fn peace_mends_word(edit game: Game, pose: Pose) {
+  claim if game.is_at_peace() and not (old game).is_at_peace() { game.memory.has_good_word() }
+
+  was_at_peace = game.is_at_peace()
+  _ = game.show(pose)
+  if game.is_at_peace() and not was_at_peace {
+    proof good_pages_make_good_word(game.memory)
+  }
+}
+
+proof fn good_pages_make_good_word(memory: Memory) {
+  require every gesture: Gesture {
+    memory.record(gesture).kept >= 4 * memory.record(gesture).bluff_count()
+  }
+
+  require memory.record(:blink).kept > 4 * memory.record(:blink).bluff_count()
+  claim memory.has_good_word()
 }
 
 // The figure in her ledger is just how much she expects the conduct that a lone gesture promises.
