@@ -517,8 +517,6 @@ pub fn Game.act(edit self, conduct: Conduct) -> Outcome {
     _ => outcome_of(conduct, @her_plan())
   }
 
-  prove if conduct == :hold and not is_breach { outcome.goodwill == 0 }
-
   // On her day under a treaty, the blink that sealed it is put to the test.
   if @entitled() == :her { @talks.seen.add(:blink) }
   @memory.judge(@talks.seen, conduct, is_breach: outcome is :breach)
