@@ -1,6 +1,7 @@
 import json
 import ./game { Game }
 import ./hallway { Matter }
+import ./memory { Memory }
 import ./pose { Gesture, Pose }
 import ./scene { Scene }
 import ./treaty { Bargain, Treaty }
@@ -41,6 +42,7 @@ pub fn summit_at(
   today: Scene,
   treaties: [(Matter, Treaty)] = [],
   bargain: Bargain? = none,
+  memory: Memory? = none,
 ) -> Game {
   var all = copy treaties, link = "null"
   if bargain is some(Bargain { yours, hers }) {
@@ -49,10 +51,11 @@ pub fn summit_at(
   }
 
   signed = all.map(((matter, treaty)) => "[\"{matter.name}\",{json.encode(treaty)}]")
+  ledger = memory.map(given => json.encode(given)) else `{"records":[["blink",{"kept":1}]]}`
   saved = """
     \{"seed":1,"day":2,
     "today":\{"errand":"{today.errand.name}","mood":"{today.mood.name}","cover":"{today.cover.name}"},
-    "memory":\{"records":[["blink",\{"kept":1}]]},
+    "memory":{ledger},
     "relations":\{"goodwill":10,"respect":10},
     "treaties":[{signed.join(",")}],"bargain":{link}}
     """

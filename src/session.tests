@@ -1,5 +1,6 @@
 import ./hallway { Errand, Matter }
 import ./helpers { all_bargains, all_poses, all_poses_and_paws, summit_at, unwrapped }
+import ./memory { Memory }
 import ./pose { Gesture }
 import ./scene { Scene }
 import ./sight { Cover }
@@ -391,4 +392,40 @@ test "a bargain's draft lapses unless the very next pose assents" {
   expect sitting.read(["flat", "up", "paw bowl", "show"]).contains("On the table: The radiator")
   _ = sitting.play([each("show", "hold"), "blink", "show"])
   expect sitting.game.treaties.is_empty()
+}
+
+// A meeting at which she will sign, with this ledger and these matters settled. Each page is a
+// gesture's true and false counts, and the blink gets enough true ones to be trusted.
+fn at_summit_after(pages: Map<Gesture, (u8, u8)>, settled: [Matter]) -> Session {
+  var memory = Memory()
+  for gesture, (kept, bluffs) in pages {
+    instead: Conduct = if gesture.is_kept_by(:push) { :hold } else { :push }
+    for _ in 0..kept { memory.note_kept(gesture) }
+    for _ in 0..bluffs { memory.note_bluff(gesture, instead) }
+  }
+
+  owed = 4 * memory.record(:blink).bluff_count() + 1
+  for _ in 0..owed { memory.note_kept(:blink) }
+  today = Scene { errand: :chill, mood: :drowsy, cover: :nothing }
+  Session(summit_at(today, settled.map(matter => (matter, Treaty(:she_first))), memory: memory))
+}
+
+test "a signing's evening names just the pages that changed, whatever is in her ledger" (
+  pages: Map<Gesture, (u8, u8)>,
+) {
+  settled = [Matter.bowl, :hallway, :radiator][..each(1..=3)]  // Today's is the radiator.
+  var sitting = at_summit_after(pages, settled)
+  before = copy sitting.game.memory
+  told = sitting.read(["up", "blink", "show"])
+  after = sitting.game.memory
+  changed = Gesture.all.filter(gesture => after.record(gesture) != before.record(gesture))
+  names = changed.map(gesture => gesture.label()).join(", ")
+  news = if changed.is_empty() {
+    ""
+  } else {
+    "An amnesty is declared. She starts a fresh page for: {names}. "
+  }
+
+  expect told.contains("for now. Goodwill 7/10 (-3), respect 10/10 {news} ")
+  expect changed.is_empty() or settled.size == 2
 }

@@ -37,6 +37,17 @@ expect_text out 'SIGNED: the Grand Bargain.'
 expect_text out 'The Grand Bargain is at an end'
 awk 'length > 80 { print "too wide: " $0; exit 1 }' out
 
+# Tens of thousands of days of bluffing, making peace and breaking it, with an amnesty each time.
+{
+  printf 'flat\nlashing\nstaring\nshow\nwrapped\nforward\nnarrowed\nshow\nyield\n'
+  printf 'blink\nshow\nyield\naside\nup\nblink\nshow\nrelax\nyield\n%.0s' $(seq 12)
+  printf 'push\n'
+} > round
+yes "$(cat round)" | head -n 500000 > amnesties
+"$PROGRAM" --seed 1 < amnesties > out
+test "$(grep -c '^An amnesty is declared' out)" -gt 1000
+awk 'length > 80 { print "too wide: " $0; exit 1 }' out
+
 # A line of ten megabytes is only nonsense.
 head -c 10000000 /dev/zero | tr '\0' 'm' | "$PROGRAM" > out
 expect_text out 'No cat has ever done that.'
