@@ -23,11 +23,14 @@ day, `ears aside` and then `tail lashing` gives:
 If your word is good, you can trade one matter for another in a Grand Bargain. On a hallway day,
 `ears flat`, `tail up` and `paw bowl` propose that the hallway be yours, and the bowl hers.
 
+The signing that brings peace also brings an amnesty. She starts a fresh page for each gesture that
+has bluffed her, unless she trusts it more than a new one, and that mends your word at once.
+
 ## What's proved
 
 The proofs hold for any state of the game, and for every move that doesn't crash. They go from a
 command that has been understood to the new state and her reply. Of what's printed, they cover only
-your subtitle and the words of a treaty's reminder.
+your subtitle, the words of a treaty's reminder and which gestures an amnesty has to name.
 
 - **Subtitles.** Your pose changes just as you asked, and its subtitle is made from that pose and
   today's matter, cover and draft, and from nothing else. The compiler checks that neither cat's
@@ -60,6 +63,11 @@ your subtitle and the words of a treaty's reminder.
 - **Your word** is trust worked out from the totals of her whole ledger. From any game, true signals
   can bring it above two thirds, without breaking a treaty. That she then signs a bargain is only
   tested.
+- **Amnesty.** A signing that brings peace wipes both counts of each gesture that has bluffed, unless
+  she trusts it more than a new one, and leaves every other gesture's alone. No other showing
+  changes her ledger. An amnesty changes no treaty, gauge or tally, never lowers her trust in a
+  gesture, and always leaves your word above two thirds. The evening's list has exactly the gestures
+  whose counts changed. That it's printed, and how, is only tested.
 - **Costs.** A signing costs 3 goodwill. A breach or a push costs some, and yielding wins some, as
   far as the gauge goes. Keeping a treaty on her turn wins 1 respect if that's below 4, and
   otherwise none. She is prickly on the day after a scuffle or a breach.
@@ -80,8 +88,8 @@ your subtitle and the words of a treaty's reminder.
   what gets signed, and that hers, and yours under `look`, are given the right pose and situation.
 - That the rest of the screen agrees with the game: her pose, her forecast, the ledger, the verdicts,
   her reasons and their order, the warning of an unshown pose, what each half of a bargain is in
-  exchange for, the news of its end and the epilogue, and that each morning prints the reminder.
-  Most of the jokes have no test.
+  exchange for, the news of its end, the news of an amnesty and the epilogue, and that each morning
+  prints the reminder. Most of the jokes have no test.
 - That her trust falls for just what `help` says that a signal rules out.
 - What each course is worth to her in each mood and on each errand, when her ears bluff, the goodwill
   and respect that she asks for, and which offer she prefers.
@@ -89,8 +97,9 @@ your subtitle and the words of a treaty's reminder.
 - That a patient player can make peace after any history, and win treaties of turns after a hundred
   days of lies.
 - That every move is saved, and that a saved game reads back, keeps its seed, the pose that she last
-  saw and a drafted or signed bargain, survives a crash, and isn't overwritten by a second sitting.
-  Games and drafts from an earlier version are read too.
+  saw, a drafted or signed bargain and an amnesty's fresh pages, survives a crash, and isn't
+  overwritten by a second sitting. Games and drafts from an earlier version are read too, and opening
+  a game brings no amnesty.
 
 ## What's checked at run time
 
