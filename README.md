@@ -28,9 +28,9 @@ has bluffed her, unless she trusts it more than a new one, and that mends your w
 
 ## What's proved
 
-The proofs hold for any state of the game, and for every move that doesn't crash. They go from a
-command that has been understood to the new state and her reply. Of what's printed, they cover only
-your subtitle, the words of a treaty's reminder and which gestures an amnesty has to name.
+The proofs hold for any state of the game, and for every move that doesn't crash. They cover what a
+command does to the game, and the pose that she replies with. Reading the command is only tested, and
+so is what's printed, except where a rule below says otherwise.
 
 - **Subtitles.** Your pose changes just as you asked, and its subtitle is made from that pose and
   today's matter, cover and draft, and from nothing else. The compiler checks that neither cat's
@@ -43,31 +43,35 @@ your subtitle, the words of a treaty's reminder and which gestures an amnesty ha
   false. Breaking a treaty, even without a push, proves your blink false. A raised tail is false
   only if you push. Trust falls at no other time. It's an exact fraction, so the percentage on the
   screen may not show a very small fall.
-- **Her reply.** She expects things of you by the same counts that her ledger shows. For a lone
-  gesture that promises to yield, hold or push, the ledger's figure is exactly her odds on it. Each
-  bluff, taken alone, worsens her odds on that gesture's promise, in any pose that has it. Where no
-  treaty decides it, she does what's best for her at those odds, except that while her draft is
-  on the table, she holds where she would have pushed.
+- **Her reply.** Her odds on what you'll do come from her ledger. If she sees just one gesture, and
+  it promises to yield, hold or push, her odds on that are exactly her trust in it. A bluff worsens
+  her odds on that gesture's promise, in any pose that has it, if the rest of the ledger stays the
+  same. Where no treaty decides it, she does what's best for her at those odds, except that while a
+  draft is on the table, she holds where she would have pushed.
 - **Signing.** A treaty is made or replaced only when each cat has seen the other blink, and it has
   the terms that you both assented to. She signs only if she trusts your blink more than at the
-  start. She will sign any draft that she leaves on the table, and never reopens a treaty herself.
+  start. She signs the draft on the table if your next pose blinks without a raised tail. A blink
+  with a raised tail assents to that pose's own proposal instead. She never reopens a treaty herself.
   If she objects that goodwill or respect is lacking, it is, and the level that she needs is at most
   10.
-- **Keeping treaties.** A treaty ends only if you take her turn, or you both sign a new one on a
-  matter that it covers. On your turn she lets you through, and turns alternate, starting with hers.
-  The reminder of a treaty says to yield on her turn, and to hold on yours.
+- **Keeping treaties.** A treaty ends only if you hold or push on her turn, or you both sign a new
+  one on a matter that it covers. On your turn she lets you through, and turns alternate, starting
+  with hers. The reminder of a treaty says to yield on her turn, and to hold on yours.
 - **Bargains.** A bargain begins only if you both assent to just those two matters, that way round,
   it gives each of you something new, and your word is above two thirds. She never proposes one.
-  Your blink at a bargain signs that bargain or nothing. While it stands, each half is that cat's
-  precedence, and when it ends, neither cat is left with its half.
+  While it stands, each half is that cat's precedence, and when it ends, neither cat is left with
+  its half. If she sees you blink at a bargain, that bargain is signed or nothing is. But two poses
+  propose a treaty on today's matter alone, and a blink can sign that: a bargain's pose with your
+  ears behind the coat, and a tail raised again without the paw.
 - **Your word** is trust worked out from the totals of her whole ledger. From any game, true signals
   can bring it above two thirds, without breaking a treaty. That she then signs a bargain is only
   tested.
 - **Amnesty.** A signing that brings peace wipes both counts of each gesture that has bluffed, unless
   she trusts it more than a new one, and leaves every other gesture's alone. No other showing
   changes her ledger. An amnesty changes no treaty, gauge or tally, never lowers her trust in a
-  gesture, and always leaves your word above two thirds. The evening's list has exactly the gestures
-  whose counts changed. That it's printed, and how, is only tested.
+  gesture, and always leaves your word above two thirds. Given her ledger from before and after, the
+  evening picks out exactly the gestures whose counts changed. That it's given those two ledgers,
+  and prints the names, is only tested.
 - **Costs.** A signing costs 3 goodwill. A breach or a push costs some, and yielding wins some, as
   far as the gauge goes. Keeping a treaty on her turn wins 1 respect if that's below 4, and
   otherwise none. She is prickly on the day after a scuffle or a breach.
@@ -87,9 +91,9 @@ your subtitle, the words of a treaty's reminder and which gestures an amnesty ha
 - The wording of the subtitles and how it's broken into lines, that your subtitle assents to just
   what gets signed, and that hers, and yours under `look`, are given the right pose and situation.
 - That the rest of the screen agrees with the game: her pose, her forecast, the ledger, the verdicts,
-  her reasons and their order, the warning of an unshown pose, what each half of a bargain is in
-  exchange for, the news of its end, the news of an amnesty and the epilogue, and that each morning
-  prints the reminder. Most of the jokes have no test.
+  the terms on the table and the terms signed, her reasons and their order, the warning of an unshown
+  pose, what each half of a bargain is in exchange for, the news of its end, the news of an amnesty
+  and the epilogue, and that each morning prints the reminder. Most of the jokes have no test.
 - That her trust falls for just what `help` says that a signal rules out.
 - What each course is worth to her in each mood and on each errand, when her ears bluff, the goodwill
   and respect that she asks for, and which offer she prefers.
@@ -104,4 +108,5 @@ your subtitle, the words of a treaty's reminder and which gestures an amnesty ha
 ## What's checked at run time
 
 A saved file's shape and counts are checked as it's read, and so is that a bargain has both halves.
-But nothing stops you from forging a treaty in it. Arithmetic is checked for overflow.
+But nothing stops you from forging a treaty in it, and if you empty a part by hand, such as her
+ledger or the gauges, that part starts afresh without warning. Arithmetic is checked for overflow.
