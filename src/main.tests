@@ -501,3 +501,52 @@ test "an amnesty never costs trust, so she will still sign on a blink that was o
       .contains("SIGNED: the Radiator Accord.")
   })
 }
+
+const bargain_not_halved: [u8] = embed "../test/bargain-not-halved.txt"
+
+test "a blink with the tail raised again at a bargain doesn't sign her half alone" with scenarios {
+  input = "slow blink\nshow\nyield\n".repeat(2)
+    + "hold\nhold\nears aside\ntail up\npaw bowl\nshow\n"
+    + "tail up\nslow blink\nshow\ntail up\npaw bowl\nslow blink\nshow\n"
+  with_game(() => {
+    expect run_command("--seed 1", input: input)
+      == CommandResult { stdout: bargain_not_halved.utf8_lossy() }
+  })
+}
+
+// A hallway day on which she would sign a bargain, but not the player's precedence.
+const ripe_for_a_bargain = """
+  \{"seed":6,"day":13,"today":\{"errand":"patrol","mood":"brisk","cover":"nothing"},
+  "talks":\{"latest":\{"pose":\{}},"seen":[]},
+  "memory":\{"records":[["blink",\{"kept":4,"bluffs":[0,0,0]}],["low",\{"kept":3,"bluffs":[0,0,0]}]]},
+  "relations":\{"goodwill":6,"respect":5},"treaties":[],"score":\{"you":3,"her":6}}
+  """
+
+const bargain_withdrawn: [u8] = embed "../test/bargain-withdrawn.txt"
+const bargain_given_up: [u8] = embed "../test/bargain-given-up.txt"
+
+test "a bargain that leaves the table is announced, and it takes a further blink to sign less"
+    with scenarios {
+  input = "ears flat\ntail up\npaw bowl\nshow\nrelax\nshow\n"
+    + "ears aside\ntail up\npaw radiator\nshow\n"
+  with_game(() => {
+    write_file("cats", ripe_for_a_bargain)
+    expect run_command("cats", input: input)
+      == CommandResult { stdout: bargain_withdrawn.utf8_lossy() }
+    expect run_command("cats", input: "tail up\nslow blink\nshow\nslow blink\nshow\n")
+      == CommandResult { stdout: bargain_given_up.utf8_lossy() }
+  })
+}
+
+const bargain_countered: [u8] = embed "../test/bargain-countered.txt"
+
+test "a proposal in place of a bargain is answered as usual, and its blink is still judged"
+    with scenarios {
+  input = "ears flat\ntail up\npaw bowl\nshow\ntail up\nslow blink\nshow\n"
+    + "tail up\npaw bowl\nshow\nrelax ears\ntail up\nslow blink\nshow\nhold\n"
+  with_game(() => {
+    write_file("cats", ripe_for_a_bargain)
+    expect run_command("cats", input: input)
+      == CommandResult { stdout: bargain_countered.utf8_lossy() }
+  })
+}
