@@ -240,6 +240,15 @@ pub fn Game.show(edit self, pose: Pose) -> Exchange {
     @bargain == meant or (@treaties == before.treaties and @bargain == before.bargain)
   }
 
+  // While a bargain is on the table, no showing signs a single treaty.
+  claim if before.talks.draft is some(:bargain(_)) {
+    if result.agreement() is some(deal) {
+      deal is :bargain(begun) and @bargain == begun
+    } else {
+      @treaties == before.treaties and @bargain == before.bargain
+    }
+  }
+
   // A bargain is only put on the table by the player's proposal.
   claim if @talks.draft is some(:bargain(_)) {
     @talks.draft == visible_assent(Pose { ..pose, eyes: :blink }, hidden, before.matter(), none)

@@ -394,6 +394,23 @@ test "a bargain's draft lapses unless the very next pose assents" {
   expect sitting.game.treaties.is_empty()
 }
 
+test "the player is told just when a showing takes a bargain off the table, and signs nothing" {
+  var opened = at_summit(each(Cover.all))
+  _ = opened.play([each("aside", "forward", "flat"), "up", "paw bowl", "show"])
+  had_bargain = opened.game.talks.draft is some(:bargain(_))
+  news = "The Grand Bargain is off the table."
+  for pose in all_poses_and_paws() {
+    var sitting = Session { ..opened, pose }
+    told = sitting.read(["show"])
+    is_dropped = had_bargain
+      and sitting.game.bargain is none
+      and sitting.game.talks.draft is not some(:bargain(_))
+    expect told.count(news) == if is_dropped { 1 } else { 0 }
+  }
+
+  expect not opened.read([each("yield", "hold", "push")]).contains(news)
+}
+
 // A meeting at which she will sign, with this ledger and these matters settled. Each page is a
 // gesture's true and false counts, and the blink gets enough true ones to be trusted.
 fn at_summit_after(pages: Map<Gesture, (u8, u8)>, settled: [Matter]) -> Session {
