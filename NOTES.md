@@ -20,6 +20,7 @@
 14. There's an amnesty only at a signing that brings peace.
 15. An amnesty changes her ledger and nothing else: no treaty, gauge or tally.
 16. The evening names exactly the gestures whose counts the amnesty changed.
+17. While a bargain is on the table, no showing signs a single treaty.
 
 ## Other rules
 - A day is one meeting, and the next follows at once.
@@ -35,10 +36,13 @@
 - A gesture that keeps being followed by some other conduct comes to predict that conduct. A false blink or raised tail in her ledger always warns her of a push, even if it was a hold that broke the treaty.
 - She signs only if she trusts the blink more than at the start. The goodwill that she needs depends on the terms, the matter and her mood, and the respect on the terms alone. She says what's lacking.
 - A blink, a raised tail or a paw lasts for one showing, and a draft lapses unless the next pose assents to it. A blink with a raised tail assents to that pose's own proposal, and not to the draft.
+- But while a bargain is on the table, a blink in a pose that proposes a single treaty assents to nothing, and is subtitled as goodwill. She sees it, judges it and answers the proposal as usual, and a further blink signs whatever she puts on the table.
+- A showing that signs nothing, and leaves no bargain on the table where there was one, says "The Grand Bargain is off the table." That comes after her subtitle and any forecast, and before "She declines" and "On the table". Acting doesn't say it.
 - If you blink, or propose terms that she refuses, she offers turns or her own precedence when she would sign them, unless cover hides a part that the offer needs. She never reopens a treaty herself.
 - Under a treaty of turns, hers comes first. On her turn the blink that sealed the treaty is judged again, and to hold or push voids the treaty and makes the blink false. A raised tail is false only after a push.
 - The paw points at a matter. It promises nothing, and is never judged, hidden or drawn.
 - With tail up, a paw at another matter than today's proposes a bargain on both. With ears flat, today's matter is yours and the other hers, and with ears aside it's the reverse. She has to see that tail and those ears. In any other pose the paw changes nothing for her, and your subtitle merely draws attention to the matter, last but before any aside.
+- Behind the coat, a bargain's pose proposes turns, and a blink can sign them, since she answers only what she sees and your subtitle says so.
 - Your word is trust, worked out as for one gesture, from the totals of her whole ledger. It's the ledger's last row in `status`, and only bargains need it.
 - She declines a bargain for the first of these that applies: the glare hides the blinks; either half's terms are already in force; she doesn't trust your blink; your word isn't above two thirds; goodwill is short; respect is below 4. She then makes her usual offer on today's matter, if she has one. She never proposes a bargain.
 - A bargain needs goodwill 5, plus the rank of your matter, minus the rank of hers, and her mood counts as usual. She ranks the hallway 0, the radiator 1 and the bowl 2.

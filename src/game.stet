@@ -156,12 +156,14 @@ pub spec fn Game.keeps_agenda(self) -> Bool {
 spec fn visible_assent(pose: Pose, hidden: Part?, today: Matter, draft: Deal?) -> Deal? {
   if hidden == :eyes or pose.eyes != :blink { return none }
   if hidden == :tail or pose.tail != :up { return draft }
-  if hidden == :ears or (pose.ears != :flat and pose.ears != :aside) { return :single(:turns) }
-  if pose.paw is some(other) and other != today {
+  asks_for_turns = hidden == :ears or (pose.ears != :flat and pose.ears != :aside)
+  if not asks_for_turns and pose.paw is some(other) and other != today {
     if pose.ears == :flat { return :bargain(Bargain { yours: today, hers: other }) }
     return :bargain(Bargain { yours: other, hers: today })
   }
 
+  if draft is some(:bargain(_)) { return none }
+  if asks_for_turns { return :single(:turns) }
   :single(if pose.ears == :flat { :you_first } else { :she_first })
 }
 

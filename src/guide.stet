@@ -58,6 +58,8 @@ pub fn help() -> List<Text> {
     She ranks the hallway 0, the radiator 1 and the bowl 2. She needs respect 4,
     and goodwill 5, plus the rank of your matter, minus the rank of hers, give or
     take her mood.
+    While a bargain is on the table, a blink in a pose that proposes a single
+    treaty assents to nothing. If she accepts that treaty, blink again to sign it.
     A bargain is one treaty. If you break it, or you both sign anything new on
     either of its matters, all of it ends.
 
@@ -137,6 +139,15 @@ test "the help explains the paw, the player's word, her ranking and how a bargai
   expect told.contains("She ranks the hallway 0, the radiator 1 and the bowl 2.")
   expect told.contains("sign anything new on either of its matters, all of it ends.")
   expect help().all(line => line.size <= 80)
+}
+
+test "the help says when a blink assents to nothing" {
+  expect help()
+    .join(" ")
+    .contains(
+      "While a bargain is on the table, a blink in a pose that proposes a single treaty assents to "
+        + "nothing."
+    )
 }
 
 test "the help says when there's an amnesty, and for which gestures" {

@@ -75,7 +75,13 @@ pub table her_offer(terms: Terms) -> Pose {
 
 // What a cat assents to: its own proposal if it's making one, and otherwise what's on the table.
 pub fn assent(sight: Sight, by: Cat, today: Matter, on_table: Deal?) -> Deal? {
-  if sight.pose.eyes == :blink { proposal(sight, by, today) else on_table } else { none }
+  if sight.pose.eyes != :blink { return none }
+  proposed = proposal(sight, by, today) else return on_table
+
+  // The paw lapses after a showing and the ears don't, so a player who raises the tail again at a
+  // bargain may be proposing half of it by mistake.
+  if by is :you and on_table is some(:bargain(_)) and proposed is :single(_) { return none }
+  proposed
 }
 
 // One pose from the player and her reply, given the draft that was on the table before them.

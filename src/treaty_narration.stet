@@ -46,6 +46,10 @@ pub fn progress(game: Game, exchange: Exchange) -> List<Text> {
   }
 
   var lines = List<Text>()
+  if exchange.draft is some(:bargain(_)) and exchange.her_assent() is not some(:bargain(_)) {
+    lines.push("The Grand Bargain is off the table.")
+  }
+
   if proposal(exchange.yours, :you, game.matter()) is some(deal)
       and game.position().objection(deal) is some(why) {
     lines += paragraph("She declines: {reason(why, game)}")
