@@ -124,10 +124,10 @@ test "a file that isn't a saved game is refused, and left alone" with scenarios 
     `{"seed": 42}`,
     saved_with(`{"whiskers":2}`),
     saved_with(`{"day":9223372036854775807}`),
-    saved_with(`{"memory":{"records":[["flat",{"kept":72057594037927936}]]}}`),
-    saved_with(`{"talks":{"latest":{"pose":{"ears":"blink"}}}}`),
-    saved_with(`{"score":{"you":1}}`),
-    saved_with(`{"day":2,"memory":{"records":[["flat",{"bluffs":[0,0,1]}]]}}`),
+    saved_with(`{"memory":{"records":[["flat",{"kept":72057594037927936,"bluffs":[0,0,0]}]]}}`),
+    saved_with(`{"talks":{"latest":{"pose":{"ears":"blink"}},"seen":[]}}`),
+    saved_with(`{"score":{"you":1,"her":0}}`),
+    saved_with(`{"day":2,"memory":{"records":[["flat",{"kept":0,"bluffs":[0,0,1]}]]}}`),
     saved_with(`{"treaties":[["bowl",{"terms":"you_first","entitled":"her"}]]}`),
     saved_with(`{"bargain":{"yours":"bowl","hers":"bowl"}}`),
     saved_with(
@@ -282,7 +282,7 @@ test "high respect stays as it is, and precedence on one matter makes a Great Po
 
 // Plays these lines in a saved game that has the given parts, and three true blinks on record.
 fn resume(parts: Str, input: Str) -> CommandResult {
-  ledger = `"memory":{"records":[["blink",{"kept":3}]]}`
+  ledger = `"memory":{"records":[["blink",{"kept":3,"bluffs":[0,0,0]}]]}`
   write_file("cats", saved_with("\{{ledger},{parts}}"))
   run_command("cats", input: input)
 }
@@ -371,7 +371,8 @@ const word_doubted: [u8] = embed "../test/word-doubted.txt"
 test "a word at just two thirds gets no bargain, until true signals raise it" with scenarios {
   saved = """
     \{"seed":17,"day":7,"relations":\{"goodwill":7,"respect":5},"score":\{"you":2,"her":3},
-    "memory":\{"records":[["blink",\{"kept":3}],["low",\{"kept":1}],["staring",\{"bluffs":[0,1,0]}]]}}
+    "memory":\{"records":[["blink",\{"kept":3,"bluffs":[0,0,0]}],
+      ["low",\{"kept":1,"bluffs":[0,0,0]}],["staring",\{"kept":0,"bluffs":[0,1,0]}]]}}
     """
   input = "ears aside\ntail up\npaw bowl\nshow\nyield\n"
     + "ears aside\ntail up\npaw bowl\nslow blink\nshow\nhold\n"
@@ -406,8 +407,9 @@ test "the third treaty brings an amnesty, and the next sitting judges a fresh pa
   saved = """
     \{"seed":6,"day":19,"today":\{"errand":"patrol","mood":"brisk","cover":"nothing"},
     "relations":\{"goodwill":10,"respect":5},"score":\{"you":4,"her":9},
-    "memory":\{"records":[["lashing",\{"kept":1,"bluffs":[5,1,0]}],["blink",\{"kept":5}],
-      ["flat",\{"bluffs":[6,0,0]}],["low",\{"kept":3}]]},
+    "memory":\{"records":[["lashing",\{"kept":1,"bluffs":[5,1,0]}],
+      ["blink",\{"kept":5,"bluffs":[0,0,0]}],
+      ["flat",\{"kept":0,"bluffs":[6,0,0]}],["low",\{"kept":3,"bluffs":[0,0,0]}]]},
     "treaties":[["radiator",\{"terms":"turns","entitled":"her"}],
       ["bowl",\{"terms":"turns","entitled":"her"}]]}
     """
@@ -427,7 +429,8 @@ test "a signing that leaves a matter unsettled brings no amnesty" with scenarios
   saved = """
     \{"seed":11,"day":13,"today":\{"errand":"patrol","mood":"brisk","cover":"nothing"},
     "relations":\{"goodwill":8,"respect":4},"score":\{"you":2,"her":6},
-    "memory":\{"records":[["blink",\{"kept":3}],["staring",\{"bluffs":[2,1,0]}]]},
+    "memory":\{"records":[["blink",\{"kept":3,"bluffs":[0,0,0]}],
+      ["staring",\{"kept":0,"bluffs":[2,1,0]}]]},
     "treaties":[["bowl",\{"terms":"she_first","entitled":"her"}]]}
     """
   with_game(() => {
@@ -444,7 +447,8 @@ test "neither opening a game that's at peace nor signing new terms in it brings 
   saved = """
     \{"seed":6,"day":25,"today":\{"errand":"patrol","mood":"gracious","cover":"nothing"},
     "relations":\{"goodwill":9,"respect":4},"score":\{"you":5,"her":14},
-    "memory":\{"records":[["blink",\{"kept":8}],["aside",\{"kept":2,"bluffs":[0,3,1]}]]},
+    "memory":\{"records":[["blink",\{"kept":8,"bluffs":[0,0,0]}],
+      ["aside",\{"kept":2,"bluffs":[0,3,1]}]]},
     "treaties":[["hallway",\{"terms":"she_first","entitled":"her"}],
       ["radiator",\{"terms":"turns","entitled":"her"}],
       ["bowl",\{"terms":"turns","entitled":"her"}]]}
@@ -464,9 +468,11 @@ test "a bargain can bring an amnesty, and a peace that's lost and made again bri
   saved = """
     \{"seed":9,"day":31,"today":\{"errand":"patrol","mood":"brisk","cover":"nothing"},
     "relations":\{"goodwill":7,"respect":6},"score":\{"you":8,"her":15},
-    "memory":\{"records":[["narrowed",\{"bluffs":[1,0,0]}],["up",\{"kept":1,"bluffs":[0,0,1]}],
-      ["blink",\{"kept":20}],["low",\{"kept":14}],["aside",\{"kept":12}],
-      ["flat",\{"kept":2,"bluffs":[1,0,0]}],["wrapped",\{"bluffs":[1,0,1]}],
+    "memory":\{"records":[["narrowed",\{"kept":0,"bluffs":[1,0,0]}],
+      ["up",\{"kept":1,"bluffs":[0,0,1]}],
+      ["blink",\{"kept":20,"bluffs":[0,0,0]}],["low",\{"kept":14,"bluffs":[0,0,0]}],
+      ["aside",\{"kept":12,"bluffs":[0,0,0]}],
+      ["flat",\{"kept":2,"bluffs":[1,0,0]}],["wrapped",\{"kept":0,"bluffs":[1,0,1]}],
       ["forward",\{"kept":3,"bluffs":[1,0,0]}]]},
     "treaties":[["radiator",\{"terms":"turns","entitled":"her"}]]}
     """
@@ -518,7 +524,8 @@ test "a blink with the tail raised again at a bargain doesn't sign her half alon
 const ripe_for_a_bargain = """
   \{"seed":6,"day":13,"today":\{"errand":"patrol","mood":"brisk","cover":"nothing"},
   "talks":\{"latest":\{"pose":\{}},"seen":[]},
-  "memory":\{"records":[["blink",\{"kept":4,"bluffs":[0,0,0]}],["low",\{"kept":3,"bluffs":[0,0,0]}]]},
+  "memory":\{"records":[["blink",\{"kept":4,"bluffs":[0,0,0]}],
+      ["low",\{"kept":3,"bluffs":[0,0,0]}]]},
   "relations":\{"goodwill":6,"respect":5},"treaties":[],"score":\{"you":3,"her":6}}
   """
 
