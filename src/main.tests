@@ -123,6 +123,10 @@ test "a file that isn't a saved game is refused, and left alone" with scenarios 
     "Dear diary",
     `{"seed": 42}`,
     saved_with(`{"whiskers":2}`),
+    saved_with(`{"day":13,"memory":{},"relations":{}}`),
+    saved_with(
+      `{"day":13,"memory":{"records":[["blink",{"kept":4,"bluffs":[0,0,0]}],["flat",{"kept":0}]]}}`
+    ),
     saved_with(`{"day":9223372036854775807}`),
     saved_with(`{"memory":{"records":[["flat",{"kept":72057594037927936,"bluffs":[0,0,0]}]]}}`),
     saved_with(`{"talks":{"latest":{"pose":{"ears":"blink"}},"seen":[]}}`),
