@@ -21,6 +21,7 @@
 15. An amnesty changes her ledger and nothing else: no treaty, gauge or tally.
 16. The evening names exactly the gestures whose counts the amnesty changed.
 17. While a bargain is on the table, no showing signs a single treaty.
+18. A file with a piece missing is left alone.
 
 ## Other rules
 - A day is one meeting, and the next follows at once.
@@ -56,3 +57,4 @@
 - The matters come up in rotation, but on even days a settled one makes room for an unsettled one.
 - A game that's taken up in the middle of a day goes on from the pose that she last saw. A gesture that was hidden or never shown isn't saved.
 - A saved game keeps its own seed, whatever `--seed` says. A file that isn't a whole saved game, or that something else changes during play, is left alone, and the program exits with 1.
+- A saved game isn't whole if it lacks anything that every version has saved, at any depth, or has a null in its place. What the game itself leaves out, such as a relaxed part, a draft or a bargain, may be absent, and a list may be empty.

@@ -27,13 +27,21 @@ pub fn SaveFile.game(self) -> Game? {
   game
 }
 
-// Every version has saved all of these. Decoding fills in any that are missing, and so would take
-// another program's {"seed": 42} for a new game.
+// Every version has saved all of these. They have defaults, which decoding puts in place of any
+// that are missing, so it would take a damaged game for a whole one. It refuses any other gap
+// itself.
 fn has_every_part(contents: [u8]) -> Bool {
   saved = json.parse(contents) catch _ { return false }
-  ["seed", "day", "today", "talks", "memory", "relations", "treaties", "score"].all(
-    part => saved.at(part).has_value()
-  )
+  pages = saved.at("memory").at("records").as_list() else return false
+  has_all(saved.root(), ["day", "today", "treaties"])
+    and has_all(saved.at("talks"), ["latest", "seen"])
+    and has_all(saved.at("relations"), ["goodwill", "respect"])
+    and has_all(saved.at("score"), ["you", "her"])
+    and pages.all(page => has_all(page.item(1), ["kept", "bluffs"]))
+}
+
+fn has_all(object: json.Node, names: [Str]) -> Bool {
+  names.all(name => object.at(name).has_value())
 }
 
 // Refuses to write over the moves of another sitting that has the same file open.

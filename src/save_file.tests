@@ -1,5 +1,5 @@
-import ./helpers { summit_at }
-import ./pose { Pose }
+import ./helpers { pose_of, summit_at }
+import ./pose { Conduct, Gesture, Pose }
 import ./scene
 import ./treaty { Bargain }
 
@@ -76,5 +76,13 @@ test "a saved game is read if it's whole, and refused if it lacks any piece that
     expect game_in(damage.saved) is not none
   } else {
     expect game_in(damage.saved) fails Problem.not_a_game
+  }
+}
+
+test "whatever play saves is whole" (moves: List<(List<Gesture>, Conduct?)>) {
+  var game = each(Game(1), full_game())
+  for (gestures, conduct) in moves {
+    if conduct is some(chosen) { _ = game.act(chosen) } else { _ = game.show(pose_of(gestures)) }
+    expect game_in(json.encode(game)) == game
   }
 }
