@@ -561,3 +561,18 @@ test "a proposal in place of a bargain is answered as usual, and its blink is st
       == CommandResult { stdout: bargain_countered.utf8_lossy() }
   })
 }
+
+const trust_just_enough: [u8] = embed "../test/trust-just-enough.txt"
+
+test "a blink that she has only just come to trust shows as 67%" with scenarios {
+  saved = """
+    \{"seed":11,"day":121,"relations":\{"goodwill":10,"respect":5},"score":\{"you":24,"her":90},
+    "memory":\{"records":[["blink",\{"kept":84,"bluffs":[0,0,21]}]]}}
+    """
+  offer = "ears aside\ntail up\nslow blink\nshow\n"
+  with_game(() => {
+    write_file("cats", saved_with(saved))
+    expect run_command("cats", input: "{offer}yield\nstatus\n{offer}")
+      == CommandResult { stdout: trust_just_enough.utf8_lossy() }
+  })
+}
