@@ -25,7 +25,15 @@ pub fn Trust.is_below(self, other: Trust) -> Bool {
   i128(@chances) * other.out_of < i128(other.chances) * @out_of
 }
 
-pub fn Trust.percent(self) -> Int { 100 * @chances / @out_of }
+pub fn Trust.percent(self) -> Int {
+  // It's above 66 exactly when the trust is above two thirds, and is otherwise rounded down.
+  claim if @chances >= 0 and @out_of > 0 {
+    (result > 66) == (3 * @chances > 2 * @out_of)
+      and (result == 100 * @chances / @out_of or (result == 67 and 100 * @chances < 67 * @out_of))
+  }
+
+  100 * @chances / @out_of
+}
 
 pub fn Record.bluff_count(self) -> Int { @bluffs[0] + @bluffs[1] + @bluffs[2] }
 

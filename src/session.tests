@@ -446,3 +446,17 @@ test "a signing's evening names just the pages that changed, whatever is in her 
   expect told.contains("for now. Goodwill 7/10 (-3), respect 10/10 {news} ")
   expect changed.is_empty() or settled.size == 2
 }
+
+test "near two thirds, the ledger shows more than 66% just when she finds it enough" {
+  bluffs = each(0..=40)
+  kept = max(4 * bluffs + each(-1, 0, 1, 2), 0)
+  var memory = Memory()
+  for _ in 0..kept { memory.note_kept(:blink) }
+  for _ in 0..bluffs { memory.note_bluff(:blink, :push) }
+  var sitting =
+    Session(summit_at(Scene { errand: :chill, mood: :drowsy, cover: :nothing }, memory: memory))
+  rows = sitting.respond("status").filter(row => row.contains("blink") or row.contains("your word"))
+  figures = rows.filter_map(row => row.last_bytes(3).trim_suffix("%").to_int())
+  is_signed = sitting.read(["flat", "up", "paw bowl", "blink", "show"]).contains("SIGNED")
+  expect figures.map(figure => figure > 66) == [is_signed, is_signed]
+}
