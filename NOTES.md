@@ -22,6 +22,7 @@
 16. The evening names exactly the gestures whose counts the amnesty changed.
 17. While a bargain is on the table, no showing signs a single treaty.
 18. A file with a piece missing is left alone.
+19. A trust or my word shows above 66% exactly when it's above two thirds.
 
 ## Other rules
 - A day is one meeting, and the next follows at once.
@@ -34,6 +35,7 @@
 - In an amnesty, each gesture that has bluffed gets a fresh page, with both its counts at 0, unless she trusts it more than a new one. Any other gesture keeps its counts.
 - The evening tells of an amnesty after the gauges and before the epilogue, and names the gestures as the ledger does, in its order. If there's none to name, it says nothing.
 - A gesture starts as trusted 4 times in 6. A kept promise adds one to both numbers, and a bluff adds two to the second.
+- Percentages are rounded down, except that a trust or your word that's above two thirds shows as at least 67%. Her forecast is always rounded down, so it can say 66% of a gesture that the ledger has at 67%.
 - A gesture that keeps being followed by some other conduct comes to predict that conduct. A false blink or raised tail in her ledger always warns her of a push, even if it was a hold that broke the treaty.
 - She signs only if she trusts the blink more than at the start. The goodwill that she needs depends on the terms, the matter and her mood, and the respect on the terms alone. She says what's lacking.
 - A blink, a raised tail or a paw lasts for one showing, and a draft lapses unless the next pose assents to it. A blink with a raised tail assents to that pose's own proposal, and not to the draft.

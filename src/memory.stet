@@ -32,7 +32,9 @@ pub fn Trust.percent(self) -> Int {
       and (result == 100 * @chances / @out_of or (result == 67 and 100 * @chances < 67 * @out_of))
   }
 
-  100 * @chances / @out_of
+  // Her bar is two thirds, which shows as 66%, so what clears it mustn't show as the same.
+  rounded_down = 100 * @chances / @out_of
+  if 3 * @chances > 2 * @out_of { max(rounded_down, 67) } else { rounded_down }
 }
 
 pub fn Record.bluff_count(self) -> Int { @bluffs[0] + @bluffs[1] + @bluffs[2] }
