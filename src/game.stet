@@ -222,6 +222,13 @@ pub fn Game.show(edit self, pose: Pose) -> Exchange {
     else => @bargain == if ends_bargain { none } else { before.bargain }
   }
 
+  // Whatever is signed is new for each matter that it covers.
+  claim every matter: Matter {
+    if terms_under(signed, before.matter(), matter) is some(terms) {
+      before.terms_on(matter) != terms
+    }
+  }
+
   // However a bargain comes to an end, neither cat is left with its half.
   claim if before.bargain is some(ended) and @bargain != ended {
     @terms_on(ended.yours) != :you_first and @terms_on(ended.hers) != :she_first

@@ -181,7 +181,7 @@ fn propose_turns(edit game: Game, matter: Matter) {
   // The seed decides how long this wait is, so it isn't proved to end. But she stays ready to sign.
   while game.matter() != matter or game.today.cover != :nothing {
     invariant lacks_only_goodwill(game) and game.relations.goodwill == 10
-    invariant game.bargain == before.bargain
+    invariant game.bargain == before.bargain and game.talks.draft is none
     invariant every other: Matter { game.terms_on(other) == before.terms_on(other) }
 
     give_way(edit game, 1)
