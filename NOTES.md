@@ -1,7 +1,7 @@
 # Notes
 
 ## Open questions
-- **Should an amnesty also wipe a gesture that has bluffed, but that she trusts more than a new one?** The amnesty's ticket gives a fresh page to each gesture that has bluffed. But a blink that was true 20 times and false once is trusted at 85%, and a fresh page would drop it to 66%, so that she would sign nothing more until it was proved again. That breaks rules 3 and 9, which the ticket doesn't name. So for now such a gesture keeps both its counts, and the evening doesn't name it. That's any with more than four true signals for each false one, and always the blink, since she has just signed on it. To wipe those too, rules 3 and 9 would need an exception.
+None.
 
 ## Rules that must always hold
 1. The same pose in the same situation always has the same subtitle.
@@ -32,7 +32,7 @@
 - A pose counts only once it's shown, and you're told if you act after changing a visible part without showing it. She answers the latest one, but judges every gesture that she saw that day, once each.
 - A signing ends the day. Nobody goes first, no signal is judged, and it costs 3 goodwill.
 - A signing brings peace if all three matters have a treaty after it, and one had none just before. A bargain counts. Each such signing brings an amnesty, which is saved with it. New terms during a peace bring none, and nor does opening a game that's at peace.
-- In an amnesty, each gesture that has bluffed gets a fresh page, with both its counts at 0, unless she trusts it more than a new one. Any other gesture keeps its counts.
+- In an amnesty, each gesture that has bluffed gets a fresh page, with both its counts at 0, unless she trusts it more than a new one, so rules 3 and 9 need no exception. Any other gesture keeps its counts.
 - The evening tells of an amnesty after the gauges and before the epilogue, and names the gestures as the ledger does, in its order. If there's none to name, it says nothing.
 - A gesture starts as trusted 4 times in 6. A kept promise adds one to both numbers, and a bluff adds two to the second.
 - Percentages are rounded down, except that a trust or your word that's above two thirds shows as at least 67%. Her forecast is always rounded down, so it can say 66% of a gesture that the ledger has at 67%.

@@ -42,7 +42,9 @@ so is what's printed, except where a rule below says otherwise.
 - **Trust.** When you act, her trust falls in each signal that she saw that day and that proved
   false. Breaking a treaty, even without a push, proves your blink false. A raised tail is false
   only if you push. Trust falls at no other time. It's an exact fraction, so the percentage on the
-  screen may not show a very small fall.
+  screen may not show a very small fall. The percentage of a trust or your word is above 66 exactly
+  when the fraction is above two thirds, and is otherwise rounded down. That the screen prints that
+  percentage is only tested.
 - **Her reply.** Her odds on what you'll do come from her ledger. If she sees just one gesture, and
   it promises to yield, hold or push, her odds on that are exactly her trust in it. A bluff worsens
   her odds on that gesture's promise, in any pose that has it, if the rest of the ledger stays the
@@ -51,18 +53,18 @@ so is what's printed, except where a rule below says otherwise.
 - **Signing.** A treaty is made or replaced only when each cat has seen the other blink, and it has
   the terms that you both assented to. She signs only if she trusts your blink more than at the
   start. She signs the draft on the table if your next pose blinks without a raised tail. A blink
-  with a raised tail assents to that pose's own proposal instead. She never reopens a treaty herself.
-  If she objects that goodwill or respect is lacking, it is, and the level that she needs is at most
-  10.
+  with a raised tail assents to that pose's own proposal instead, or to nothing if that's a single
+  treaty and a bargain is on the table. She never reopens a treaty herself. If she objects that
+  goodwill or respect is lacking, it is, and the level that she needs is at most 10.
 - **Keeping treaties.** A treaty ends only if you hold or push on her turn, or you both sign a new
   one on a matter that it covers. On your turn she lets you through, and turns alternate, starting
   with hers. The reminder of a treaty says to yield on her turn, and to hold on yours.
 - **Bargains.** A bargain begins only if you both assent to just those two matters, that way round,
   it gives each of you something new, and your word is above two thirds. She never proposes one.
   While it stands, each half is that cat's precedence, and when it ends, neither cat is left with
-  its half. If she sees you blink at a bargain, that bargain is signed or nothing is. But two poses
-  propose a treaty on today's matter alone, and a blink can sign that: a bargain's pose with your
-  ears behind the coat, and a tail raised again without the paw.
+  its half. If she sees you blink at a bargain, that bargain is signed or nothing is. While a
+  bargain is on the table, no showing signs a single treaty. But with your ears behind the coat, a
+  bargain's pose proposes turns on today's matter alone, and a blink can sign that.
 - **Your word** is trust worked out from the totals of her whole ledger. From any game, true signals
   can bring it above two thirds, without breaking a treaty. That she then signs a bargain is only
   tested.
@@ -92,8 +94,9 @@ so is what's printed, except where a rule below says otherwise.
   what gets signed, and that hers, and yours under `look`, are given the right pose and situation.
 - That the rest of the screen agrees with the game: her pose, her forecast, the ledger, the verdicts,
   the terms on the table and the terms signed, her reasons and their order, the warning of an unshown
-  pose, what each half of a bargain is in exchange for, the news of its end, the news of an amnesty
-  and the epilogue, and that each morning prints the reminder. Most of the jokes have no test.
+  pose, what each half of a bargain is in exchange for, the news that it's off the table or at an
+  end, the news of an amnesty and the epilogue, and that each morning prints the reminder. Most of
+  the jokes have no test.
 - That her trust falls for just what `help` says that a signal rules out.
 - What each course is worth to her in each mood and on each errand, when her ears bluff, the goodwill
   and respect that she asks for, and which offer she prefers.
@@ -104,9 +107,10 @@ so is what's printed, except where a rule below says otherwise.
   saw, a drafted or signed bargain and an amnesty's fresh pages, survives a crash, and isn't
   overwritten by a second sitting. Games and drafts from an earlier version are read too, and opening
   a game brings no amnesty.
+- That a saved game with any piece missing, at any depth, is refused and left alone.
 
 ## What's checked at run time
 
 A saved file's shape and counts are checked as it's read, and so is that a bargain has both halves.
-But nothing stops you from forging a treaty in it, and if you empty a part by hand, such as her
-ledger or the gauges, that part starts afresh without warning. Arithmetic is checked for overflow.
+But nothing stops you from forging a treaty in it, or from removing what a game needn't have, such
+as a draft or a whole page of her ledger. Arithmetic is checked for overflow.
