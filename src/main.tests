@@ -576,3 +576,98 @@ test "a blink that she has only just come to trust shows as 67%" with scenarios 
       == CommandResult { stdout: trust_just_enough.utf8_lossy() }
   })
 }
+
+const questions: [u8] = embed "../test/questions.txt"
+
+test "help, the lists of gestures and nonsense are answered, whatever the case and spacing"
+    with scenarios {
+  input = "help\ntail\nears up\npaw sofa\nmeow\n\n  EARS \t Flat \r\nlook\nAfter you\nquit\npush\n"
+  with_game(() => {
+    expect run_command("--seed 1", input: input) == CommandResult { stdout: questions.utf8_lossy() }
+  })
+}
+
+const mixed_signals: [u8] = embed "../test/mixed-signals.txt"
+
+test "mixed signals are qualified, and each is judged" with scenarios {
+  input = "ears aside\ntail lashing\neyes away\nshow\neyes narrowed\nshow\nhold\n"
+  with_game(() => {
+    expect run_command("--seed 1", input: input)
+      == CommandResult { stdout: mixed_signals.utf8_lossy() }
+  })
+}
+
+const basket: [u8] = embed "../test/basket.txt"
+
+test "a tail behind the basket neither proposes nor is judged" with scenarios {
+  input = "yield\nears aside\ntail lashing\nshow\ntail up\nslow blink\nshow\npush\n"
+  with_game(() => {
+    expect run_command("--seed 1", input: input) == CommandResult { stdout: basket.utf8_lossy() }
+  })
+}
+
+const glare: [u8] = embed "../test/glare.txt"
+
+test "a blink in the glare neither signs nor is judged" with scenarios {
+  saved = """
+    \{"seed":6,"day":13,"today":\{"errand":"patrol","mood":"brisk","cover":"glare"},
+    "memory":\{"records":[["blink",\{"kept":4,"bluffs":[0,0,0]}]]},
+    "relations":\{"goodwill":9,"respect":5},"score":\{"you":3,"her":6}}
+    """
+  with_game(() => {
+    write_file("cats", saved_with(saved))
+    expect run_command("cats", input: "tail up\nslow blink\nshow\nyield\n")
+      == CommandResult { stdout: glare.utf8_lossy() }
+  })
+}
+
+const scuffle: [u8] = embed "../test/scuffle.txt"
+
+test "a scuffle costs goodwill, wins respect and leaves her prickly" with scenarios {
+  input = "push\npush\nears flat\ntail lashing\neyes staring\nshow\npush\n"
+  with_game(() => {
+    expect run_command("--seed 6", input: input) == CommandResult { stdout: scuffle.utf8_lossy() }
+  })
+}
+
+const junior_partner: [u8] = embed "../test/junior-partner.txt"
+
+test "her precedence on one matter makes a Junior Partner" with scenarios {
+  saved = """
+    \{"seed":6,"day":19,"today":\{"errand":"patrol","mood":"drowsy","cover":"nothing"},
+    "memory":\{"records":[["blink",\{"kept":5,"bluffs":[0,0,0]}]]},
+    "relations":\{"goodwill":8,"respect":4},"score":\{"you":4,"her":9},
+    "treaties":[["radiator",\{"terms":"she_first","entitled":"her"}],
+      ["bowl",\{"terms":"turns","entitled":"her"}]]}
+    """
+  with_game(() => {
+    write_file("cats", saved_with(saved))
+    expect run_command("cats", input: "slow blink\nshow\nslow blink\nshow\n")
+      == CommandResult { stdout: junior_partner.utf8_lossy() }
+  })
+}
+
+const old_draft: [u8] = embed "../test/draft-before-bargains.json"
+const old_draft_signed: [u8] = embed "../test/draft-before-bargains.txt"
+
+test "a game from before there were bargains goes on from its pose and its draft" with scenarios {
+  with_game(() => {
+    write_file("cats", old_draft)
+    expect run_command("cats", input: "slow blink\nshow\nstatus\n")
+      == CommandResult { stdout: old_draft_signed.utf8_lossy() }
+  })
+}
+
+const half_a_bargain: [u8] = embed "../test/half-a-bargain.json"
+
+test "a file with half a bargain is refused, and stays byte for byte as it was" with scenarios {
+  with_game(() => {
+    write_file("cats", half_a_bargain)
+    expect run_command("cats", input: "status\n") == CommandResult {
+      exit_code: 1,
+      stderr: "after-you: can't use the file: it isn't a saved game, so it was left alone\n",
+    }
+
+    expect read_file("cats") == half_a_bargain.utf8_lossy()
+  })
+}
