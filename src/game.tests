@@ -1,6 +1,6 @@
 import ./helpers { all_bargains, pose_of }
 import ./memory { Record }
-import ./peace { make_peace, mend_word, win_turns }
+import ./checks/peace { make_peace, mend_word, win_turns }
 import ./rival { Mood }
 import ./sight { Cover }
 

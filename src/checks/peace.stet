@@ -1,9 +1,11 @@
 // Proofs that no game is a dead end, whatever moods and cover the seed brings. Each is a player who
-// can start from any game at all. Only tests call them.
-import ./diplomacy { respect_price }
-import ./game { Game }
-import ./hallway { Matter }
-import ./pose { Pose }
+// can start from any game at all. Only tests call them. The claims of the three public functions
+// rule out the harm, and all the others are steps toward them.
+import ../diplomacy { respect_price }
+import ../game { Game }
+import ../hallway { Matter }
+import ../pose { Gesture, Pose }
+import ./days { keeps_agenda }
 
 // This plays a doormat, who only blinks, yields and offers her precedence.
 pub fn make_peace(edit game: Game) {
@@ -93,7 +95,7 @@ table odd_day_of(matter: Matter) -> Int {
 fn give_way(edit game: Game, days: Int) {
   spec before = old game
   proved require days >= 1
-  claim game.day == before.day + days and game.keeps_agenda() and game.bargain == before.bargain
+  claim game.day == before.day + days and keeps_agenda(game) and game.bargain == before.bargain
   claim game.talks.draft is none and game.talks.seen.is_empty()
   claim game.relations.goodwill >= min(before.relations.goodwill + days, 10)
   claim blinks_owed(game) <= blinks_owed(before)
@@ -107,7 +109,7 @@ fn give_way(edit game: Game, days: Int) {
   for done in 0..days {
     invariant game.day == before.day + done and game.bargain == before.bargain
     invariant if done > 0 {
-      game.keeps_agenda() and game.talks.draft is none and game.talks.seen.is_empty()
+      keeps_agenda(game) and game.talks.draft is none and game.talks.seen.is_empty()
     }
 
     invariant game.relations.goodwill >= min(before.relations.goodwill + done, 10)
@@ -219,6 +221,32 @@ fn promise_and_yield(edit game: Game) {
   claim game.memory.false_count() == before.memory.false_count()
   claim Game.act never returned :breach
 
+  promise_to_yield(edit game)
+  yield_as_promised(edit game)
+}
+
+fn promise_to_yield(edit game: Game) {
+  proved require game.talks.seen.is_empty()
+  claim identical(game.memory, (old game).memory) and has_promised_to_yield(game)
+
   _ = game.show(Pose { ears: :aside, tail: :low })
+}
+
+spec fn has_promised_to_yield(game: Game) -> Bool {
+  (game.talks.seen.has(:aside) or game.talks.seen.has(:low))
+    and every gesture: Gesture { gesture is :aside | :low or not game.talks.seen.has(gesture) }
+}
+
+fn yield_as_promised(edit game: Game) {
+  spec before = old game
+  proved require has_promised_to_yield(game)
+  claim game.talks.seen.is_empty()
+  claim every gesture: Gesture {
+    was = before.memory.record(gesture)
+    now = game.memory.record(gesture)
+    now.bluffs == was.bluffs
+      and now.kept >= was.kept + if before.talks.seen.has(gesture) { 1 } else { 0 }
+  }
+
   _ = game.act(:yield)
 }
