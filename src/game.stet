@@ -1,5 +1,7 @@
 // The state of a game, and the two moves that change it: showing a pose, and acting. What's
 // claimed of the moves is in checks/, which has a file for each rule.
+part saved_game
+
 import json { Json }
 import ./checks/days { keeps_agenda }
 import ./checks/signing { ends_bargain, terms_under }
@@ -14,27 +16,12 @@ import ./sight { Sight }
 import ./treaty { Bargain, Deal, Exchange, Terms, Treaty }
 
 // Today's exchange of signals. She answers the latest pose, but holds the player to them all.
+// It's saved, so read `has_every_part` in saved_game.stet before you add a field.
 pub data Talks {
   latest: Sight = Sight(Pose {}, :nothing),
   seen: Set<Gesture> = Set(),
   draft: Deal? = none,  // what she assented to in her last reply
 }
-
-pub Talks is Json {
-  version = 2
-  fn upgrade(take old: TalksV1) -> Talks {
-    Talks { latest: old.latest, seen: old.seen, draft: old.draft.map(terms => Deal.single(terms)) }
-  }
-}
-
-// Talks as they were saved before there were bargains.
-data TalksV1 {
-  latest: Sight = Sight(Pose {}, :nothing),
-  seen: Set<Gesture> = Set(),
-  draft: Terms? = none,
-}
-
-pub TalksV1 is Json
 
 fn Talks.take_note(edit self, sight: Sight) {
   @latest = sight
@@ -45,8 +32,10 @@ fn Talks.take_note(edit self, sight: Sight) {
 pub fn Talks.standing_pose(self) -> Pose { @latest.pose.once_shown() }
 
 // How many times each cat has gone first.
+// It's saved, so read `has_every_part` in saved_game.stet before you add a field.
 pub data Score { you: Size = 0, her: Size = 0 }
 
+// It's saved, so read `has_every_part` in saved_game.stet before you add a field.
 pub type Game {
   pub readonly seed: Seed,
   pub readonly day: Day = 1,
@@ -64,21 +53,7 @@ pub type Game {
       and @treaties.get(bargain.hers)?.terms == :she_first
   }
 
-pub Game is Json { is_saved = true }
-
 pub fn Game.new(seed: Seed) -> Game { Game { seed } }
-
-// No game gets this far, and her arithmetic has room for a thousand times as many days.
-const implausible_day = 1_000_000_000
-
-// Whether a game that was read from a file could have been played. Each count rises by at most one
-// a day.
-pub fn Game.has_plausible_counts(self) -> Bool {
-  @day < implausible_day and @score.you + @score.her < @day and Gesture.all.all(gesture => {
-    record = @memory.record(gesture)
-    record.kept + record.bluff_count() < @day
-  })
-}
 
 pub fn Game.matter(self) -> Matter { @today.errand.matter }
 

@@ -14,6 +14,7 @@ const bluff_weight = 2
 pub type Count = Size
 
 // `bluffs` has a count for each conduct that the player followed in place of the promised one.
+// It's saved, so read `has_every_part` in saved_game.stet before you add a field.
 pub data Record { kept: Count = 0, bluffs: [Count; 3] = [0; 3] }
 
 // An exact fraction. A rounded one would stop falling after enough bluffs.
@@ -48,6 +49,7 @@ pub fn Record.trust(self) -> Trust {
   Trust { chances, out_of: chances + initial_doubt + bluff_weight * @bluff_count() }
 }
 
+// It's saved, so read `has_every_part` in saved_game.stet before you add a field.
 pub type Memory { records: Map<Gesture, Record> = Map() }
   // Doing just what was promised is never on record as a bluff.
   claim every gesture, record in @records {

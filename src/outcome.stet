@@ -33,6 +33,7 @@ pub const max_level = 10
 pub type Level = Int where 0 <= it <= max_level
 
 // How much she likes the player, and how seriously she takes them.
+// It's saved, so read `has_every_part` in saved_game.stet before you add a field.
 pub data Relations { goodwill: Level = 3, respect: Level = 2 }
 
 // Keeping treaties wins enough respect for a treaty of turns, and no more.

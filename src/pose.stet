@@ -36,6 +36,7 @@ pub fn Gesture.label(self) -> Text {
 
 // A part that's none is relaxed, and says nothing. The paw only points. It's neither a Part nor a
 // Gesture, so it can't be hidden or judged.
+// It's saved, so read `has_every_part` in saved_game.stet before you add a field.
 pub data Pose {
   ears: Gesture? = none,
   tail: Gesture? = none,

@@ -20,29 +20,7 @@ pub fn SaveFile.open(take path: Path) -> SaveFile {
 }
 
 // Returns none if nothing has been saved yet.
-pub fn SaveFile.game(self) -> Game? {
-  contents = try @contents
-  game = json.decode_saved<Game>(contents) catch _ { fail Problem.not_a_game }
-  if not has_every_part(contents) or not game.has_plausible_counts() { fail Problem.not_a_game }
-  game
-}
-
-// Every version has saved all of these. They have defaults, which decoding puts in place of any
-// that are missing, so it would take a damaged game for a whole one. It refuses any other gap
-// itself.
-fn has_every_part(contents: [u8]) -> Bool {
-  saved = json.parse(contents) catch _ { return false }
-  pages = saved.at("memory").at("records").as_list() else return false
-  has_all(saved.root(), ["day", "today", "treaties"])
-    and has_all(saved.at("talks"), ["latest", "seen"])
-    and has_all(saved.at("relations"), ["goodwill", "respect"])
-    and has_all(saved.at("score"), ["you", "her"])
-    and pages.all(page => has_all(page.item(1), ["kept", "bluffs"]))
-}
-
-fn has_all(object: json.Node, names: [Str]) -> Bool {
-  names.all(name => object.at(name).has_value())
-}
+pub fn SaveFile.game(self) -> Game? { Game.from_saved(try @contents) else fail Problem.not_a_game }
 
 // Refuses to write over the moves of another sitting that has the same file open.
 pub fn SaveFile.store(edit self, game: Game) {
