@@ -8,12 +8,6 @@ import ./scene { Scene }
 import ./sight { Sight }
 import ./treaty { Bargain, Deal, Terms, assent, her_offer, proposal }
 
-// Her trust in the slow blink has to be above this, which is where it starts.
-pub const blink_threshold = Trust { chances: 2, out_of: 3 }
-
-// The player's word has to be above this for a bargain.
-pub const word_threshold = Trust { chances: 2, out_of: 3 }
-
 table goodwill_price(deal: Deal, matter: Matter) -> Int {
   :single(:she_first) | _ => 4 + rank(matter)
   :single(:turns)     | _ => 5 + rank(matter)
@@ -84,8 +78,8 @@ pub fn Position.objection(self, deal: Deal) -> Objection? {
     }
   }
 
-  if not blink_threshold.is_below(@blink_trust) { return :doubts_blink }
-  if deal is :bargain(_) and not word_threshold.is_below(@word) { return :doubts_word }
+  if not @blink_trust.is_above_initial() { return :doubts_blink }
+  if deal is :bargain(_) and not @word.is_above_initial() { return :doubts_word }
   goodwill = goodwill_price(deal, matter) + mood_surcharge(@today.mood)
   if @relations.goodwill < goodwill { return :needs_goodwill(goodwill) }
   if @relations.respect < respect_price(deal) { return :needs_respect(respect_price(deal)) }

@@ -26,6 +26,12 @@ pub fn Trust.is_below(self, other: Trust) -> Bool {
   i128(@chances) * other.out_of < i128(other.chances) * @out_of
 }
 
+// Her trust in a new gesture, which is two thirds. It's the bar that a blink has to clear for a
+// treaty, the player's word for a bargain, and a gesture that has bluffed to keep its page.
+pub const initial_trust = Record {}.trust()
+
+pub fn Trust.is_above_initial(self) -> Bool { initial_trust.is_below(self) }
+
 pub fn Trust.percent(self) -> Int {
   // It's above 66 exactly when the trust is above two thirds, and is otherwise rounded down.
   claim if @chances >= 0 and @out_of > 0 {
@@ -33,10 +39,12 @@ pub fn Trust.percent(self) -> Int {
       and (result == 100 * @chances / @out_of or (result == 67 and 100 * @chances < 67 * @out_of))
   }
 
-  // Her bar is two thirds, which shows as 66%, so what clears it mustn't show as the same.
-  rounded_down = 100 * @chances / @out_of
-  if 3 * @chances > 2 * @out_of { max(rounded_down, 67) } else { rounded_down }
+  // What clears her bar mustn't show as the same figure as the bar.
+  figure = @percent_rounded_down()
+  if @is_above_initial() { max(figure, initial_trust.percent_rounded_down() + 1) } else { figure }
 }
+
+fn Trust.percent_rounded_down(self) -> Int { 100 * @chances / @out_of }
 
 pub fn Record.bluff_count(self) -> Int { @bluffs[0] + @bluffs[1] + @bluffs[2] }
 
@@ -163,8 +171,7 @@ pub spec fn Record.is_pardon_of(self, earlier: Record) -> Bool {
 pub fn Memory.grant_amnesty(edit self) {
   claim every gesture: Gesture { @record(gesture).is_pardon_of((old self).record(gesture)) }
 
-  fresh = Record {}.trust()
-  @records.retain((_, record) => record.bluff_count() == 0 or fresh.is_below(record.trust()))
+  @records.retain((_, record) => record.bluff_count() == 0 or record.trust().is_above_initial())
 }
 
 // What one part tells her of this conduct. A part that's relaxed or hidden favors none.

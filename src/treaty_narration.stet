@@ -1,8 +1,9 @@
 // Tells the player where the treaties stand.
-import ./diplomacy { Objection, blink_threshold, word_threshold }
+import ./diplomacy { Objection }
 import ./game { Game }
 import ./hallway { Matter }
 import ./layout { paragraph }
+import ./memory { initial_trust }
 import ./treaty { Deal, Exchange, Terms, bargain_title, proposal }
 
 table summary(terms: Terms) -> Str {
@@ -70,10 +71,10 @@ fn reason(objection: Objection, game: Game) -> Text {
     :already_in_force => "those are the terms that you already have."
     :half_in_force => "a bargain has to give each of you something new."
     :doubts_blink => "she doesn't yet trust your slow blink. It's at {game.memory.trust(:blink).percent()}%, and has to "
-      + "be above {blink_threshold.percent()}%. Blink, and then don't push."
+      + "be above {initial_trust.percent()}%. Blink, and then don't push."
     :doubts_word =>
       "she remembers your bluffs. Your word is at {game.memory.word().percent()}%, and a bargain "
-        + "needs it above {word_threshold.percent()}%."
+        + "needs it above {initial_trust.percent()}%."
     :needs_goodwill(level) =>
       "she doesn't like you enough. Today those terms need goodwill {level}, and "
         + "you have {game.relations.goodwill}."
