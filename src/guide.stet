@@ -72,17 +72,24 @@ pub fn help() -> List<Text> {
 }
 
 pub fn gestures_of(part: Part) -> List<Text> {
-  choices = Gesture.all.filter(gesture => gesture.part == part)
-  ["With your {part.name}, you can say:"]
-    + choices.map(gesture => "  {gesture.label().pad_end(15)}{meaning(gesture.promise)}")
-    + ["  {"{part.name} relaxed".pad_end(15)}nothing"]
+  gestures = Gesture.all.filter(gesture => gesture.part == part)
+  menu(part.name, "say", gestures.map(gesture => choice(gesture.label(), meaning(gesture.promise))))
 }
 
 pub fn matters() -> List<Text> {
-  ["With your paw, you can point at:"]
-    + Matter.all.map(matter => "  {"paw {matter.name}".pad_end(15)}the {matter.name}")
-    + ["  {"paw relaxed".pad_end(15)}nothing"]
+  menu(
+    "paw",
+    "point at",
+    Matter.all.map(matter => choice("paw {matter.name}", "the {matter.name}")),
+  )
 }
+
+// What the player can do with one part of the body, which can always be relaxed too.
+fn menu(part: Str, verb: Str, take choices: List<Text>) -> List<Text> {
+  ["With your {part}, you can {verb}:"] + choices + [choice("{part} relaxed", "nothing")]
+}
+
+fn choice(command: Str, effect: Str) -> Text { "  {command.pad_end(15)}{effect}" }
 
 table meaning(promise: Promise) -> Str {
   :conduct(:yield) => "I'll yield"

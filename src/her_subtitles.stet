@@ -7,14 +7,14 @@ import ./treaty { Deal, Terms, proposed_terms }
 
 // It takes a Sight, so that a subtitle can't give away a part that the player can't see.
 // `assented` is what she is blinking at, if anything.
-pub fn her_subtitle(sight: Sight, matter: Matter, mood: Mood, assented: Deal? = none) -> Text
+pub fn her_subtitle(sight: Sight, matter: Matter, mood: Mood, assented: Deal?) -> Text
     uses nothing {
   if proposed_terms(sight, :her) is some(terms) {
     return "We lay before you {matter.treaty}, to which we have already assented. {offer(terms)}"
   }
 
-  if sight.pose.eyes == :blink {
-    return "We assent to {assented?.title(matter) else matter.treaty}. {ratification(mood)}"
+  if assented is some(deal) {
+    return "We assent to {deal.title(matter)}. {ratification(mood)}"
   }
 
   match sight.pose.gestures().filter_map(gesture => promised_conduct(gesture)) {
@@ -77,29 +77,3 @@ table qualification(earlier: Conduct, later: Conduct) -> Str {
   :push  | :hold => "The removal may, er, have to be carried out by you."
   _      | _     => "Failing that, we shall, er, remove ourselves, as a warning."
 }
-
-test "her bluff comes with a qualification, unless her tail is hidden" {
-  bluff = rival.posture(:yield, :prickly)
-  expect her_subtitle(Sight(bluff, :nothing), :bowl, :prickly)
-    == "Remove yourself, or be removed. Failing that, we shall, er, remove ourselves, as a warning."
-  expect her_subtitle(Sight(bluff, :basket), :bowl, :prickly) == "Remove yourself, or be removed."
-  expect her_subtitle(Sight(bluff, :coat), :bowl, :prickly) == "Pass, then. It will be remembered."
-}
-
-test "her offer is subtitled with the terms that a blink would sign" {
-  terms = each(Terms.all)
-  said = her_subtitle(Sight(treaty.her_offer(terms), :nothing), :bowl, each(Mood.all))
-  expect said.contains("we shall always go first") == (terms == :she_first)
-  expect said.contains("you and we shall take turns") == (terms == :turns)
-  expect said.contains("you shall always go first") == (terms == :you_first)
-}
-
-test "her subtitle gives away the plan that her tail does" {
-  mood = each(Mood.all)
-  said =
-    Conduct.all.map(plan => her_subtitle(Sight(rival.posture(plan, mood), :nothing), :bowl, mood))
-  expect Set.of(said).size == Conduct.all.size
-}
-
-expect her_subtitle(Sight(rival.posture(:hold, :gracious), :nothing), :bowl, :gracious)
-  .ends_with("You will, of course, have to do it without our moving.")

@@ -3,7 +3,7 @@ import ./hallway { Matter }
 import ./pose { Conduct, Part, Promise }
 import ./treaty { Bargain, Deal }
 
-// The first gesture of a pose states the position.
+// The first gesture of a pose states what the cat intends.
 pub table opening(part: Part, conduct: Conduct, matter: Matter) -> Str {
   :ears | :yield | :hallway  => "After you. I insist, and shall be wounded if you refuse."
   :ears | :yield | :radiator => "After you. I have lately come to find the cold bracing."

@@ -22,7 +22,7 @@ fn statement(sight: Sight, situation: Situation) -> Text {
   pose = sight.pose
   matter = situation.matter
   proposed = proposal(sight, :you, matter)
-  var sentences = position(pose, matter)
+  var sentences = intentions(pose, matter)
   if proposed is some(deal) {
     sentences.push("I propose, as {deal.title(matter)}, that {phrasebook.proposal(deal)}.")
     if pose.threatens() { sentences.push(phrasebook.ultimatum) }
@@ -43,7 +43,7 @@ fn statement(sight: Sight, situation: Situation) -> Text {
 }
 
 // What the pose says about the cat's conduct, with each gesture answering the one before it.
-fn position(pose: Pose, matter: Matter) -> List<Text> {
+fn intentions(pose: Pose, matter: Matter) -> List<Text> {
   var sentences = List<Text>(), stated = List<Conduct>()
   for gesture in pose.gestures() {
     :conduct(conduct) = gesture.promise else continue

@@ -42,7 +42,7 @@ test "every part counts, so no two poses share a subtitle" {
   expect Set.of(poses.map(pose => subtitle(pose, situation))).size == poses.size
 }
 
-test "a position is qualified exactly when its signals are mixed" {
+test "an intention is qualified exactly when the signals are mixed" {
   pose = each(all_poses())
   promised = Conduct.all.count(conduct => {
     pose.gestures().any(gesture => gesture.promise == :conduct(conduct))
@@ -57,7 +57,7 @@ test "a subtitle only explains a word that it has said" {
   expect explains_only_what_it_said(subtitle(each(all_poses()), situation))
 }
 
-test "a hidden part is an aside, and doesn't qualify the position" {
+test "a hidden part is an aside, and doesn't qualify the intention" {
   situation = about(:hallway, :basket)
   expect subtitle(pose_of([:aside, :lashing]), situation)
     == in_hallway([:aside])

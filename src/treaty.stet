@@ -30,7 +30,7 @@ pub fn Treaty.pass_turn(edit self) {
 // One treaty on two matters. The player goes first in one, and she does in the other.
 pub data Bargain { yours: Matter, hers: Matter } where yours != hers
 
-pub const bargain_title = "the Grand Bargain"
+pub const bargain_name = "Grand Bargain"
 
 // The matter that this one is traded for, or none if the bargain leaves it out.
 pub fn Bargain.traded_for(self, matter: Matter) -> Matter? {
@@ -40,8 +40,8 @@ pub fn Bargain.traded_for(self, matter: Matter) -> Matter? {
 // What the cats can sign: a treaty on today's matter alone, or a bargain.
 pub type Deal = single(Terms) | bargain(Bargain)
 
-pub fn Deal.title(self, today: Matter) -> Str {
-  if self is :bargain(_) { bargain_title } else { today.treaty }
+pub fn Deal.title(self, today: Matter) -> Text {
+  if self is :bargain(_) { "the {bargain_name}" } else { today.treaty }
 }
 
 // The ears give the terms on today's matter. If that's one cat's precedence, a paw at another

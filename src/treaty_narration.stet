@@ -4,7 +4,7 @@ import ./game { Game }
 import ./hallway { Matter }
 import ./layout { paragraph }
 import ./memory { initial_trust }
-import ./treaty { Deal, Exchange, Terms, bargain_title, proposal }
+import ./treaty { Deal, Exchange, Terms, bargain_name, proposal }
 
 table summary(terms: Terms) -> Str {
   :she_first => "She goes first"
@@ -29,7 +29,7 @@ pub fn reminder(game: Game) -> Text {
   }
 
   treaty = match game.traded_for(game.matter()) {
-    some(other) => "{bargain_title}, and in exchange for the {other.name}"
+    some(other) => "the {bargain_name}, and in exchange for the {other.name}"
     none => Text(game.matter().treaty)
   }
 
@@ -48,7 +48,7 @@ pub fn progress(game: Game, exchange: Exchange) -> List<Text> {
 
   var lines = List<Text>()
   if exchange.draft is some(:bargain(_)) and exchange.her_assent() is not some(:bargain(_)) {
-    lines.push("The Grand Bargain is off the table.")
+    lines.push("The {bargain_name} is off the table.")
   }
 
   if proposal(exchange.yours, :you, game.matter()) is some(deal)
@@ -92,7 +92,7 @@ pub fn end_of_bargain(before: Game, after: Game) -> List<Text> {
         and before.treaties.has(matter)
         and not after.treaties.has(matter)
     )
-    .map(matter => "The Grand Bargain is at an end, and the {matter.name} has no treaty.")
+    .map(matter => "The {bargain_name} is at an end, and the {matter.name} has no treaty.")
 }
 
 pub fn treaty_list(game: Game) -> List<Text> {
