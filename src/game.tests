@@ -1,10 +1,8 @@
-import ./helpers { all_bargains, pose_of }
+import ./helpers { Setup, all_bargains, pose_of }
 import ./memory { Record }
 import ./checks/peace { make_peace, mend_word, win_turns }
+import ./outcome { Level }
 import ./rival { Mood }
-import ./sight { Cover }
-
-fn meeting(today: Scene) -> Game { Game { seed: 1, today } }
 
 test "she gives way to a threat, and trusts it more when it's carried out" {
   var game = Game(1)
@@ -25,39 +23,25 @@ test "a signal that was withdrawn still counts, once, and only for that day" {
 }
 
 test "a hidden gesture neither sways her nor counts as a bluff" {
-  var game = meeting(Scene { errand: :chill, mood: :brisk, cover: :basket })
+  var game = Setup { mood: :brisk, cover: :basket, ledger: [] }.game()
   expect game.show(pose_of([:lashing])).hers.pose == pose_of([:flat])
   _ = game.act(:yield)
   expect game.memory == Memory()
 }
 
 test "she is prickly on the day after a scuffle" (seed: Seed) {
-  var game = Game { seed, today: Scene { errand: :tuna, mood: :brisk, cover: :nothing } }
+  var game = Setup { seed, errand: :tuna, mood: :brisk }.game()
   expect game.act(:push) == :scuffle
   expect game.today.mood == :prickly
 }
 
-// A hallway meeting at which she is ready for any terms.
-fn summit(cover: Cover = :nothing) -> Game {
-  var game = meeting(Scene { ..scene.first, cover })
-  game.relations = Relations { goodwill: 10, respect: 10 }
-  game.memory.note_kept(:blink)
-  game
-}
-
-fn under_treaty(terms: Terms) -> Game {
-  var game = summit()
-  game.treaties[:hallway] = Treaty(terms)
-  game
-}
-
 test "her assent alone makes no treaty, until the player's follows it" {
-  var game = summit()
+  var game = Setup {}.game()
   expect game.show(pose_of([:flat, :up])).hers.pose == pose_of([:blink])
   expect game.treaties.is_empty()
   _ = game.show(pose_of([:blink]))
-  expect game.terms_on(:hallway) == :you_first
-  expect (game.day, game.relations.goodwill) == (2, 7)
+  expect game.terms_on(:radiator) == :you_first
+  expect (game.day, game.relations.goodwill) == (3, 7)
 }
 
 test "the player's assent alone makes no treaty" {
@@ -67,45 +51,44 @@ test "the player's assent alone makes no treaty" {
 }
 
 test "a blink from before her offer isn't assent to it" {
-  var game = summit()
+  var game = Setup {}.game()
   expect game.show(pose_of([:blink])).her_assent() == :single(:turns)
   expect game.treaties.is_empty()
 }
 
 test "a draft lapses unless the very next pose assents" {
-  var game = summit()
+  var game = Setup {}.game()
   for pose in [pose_of([:up]), Pose {}, pose_of([:blink])] { _ = game.show(pose) }
   expect game.treaties.is_empty()
 }
 
 test "a proposal or a blink that she can't see makes no treaty" {
-  var game = summit(each(:basket, :glare))
+  var game = Setup { cover: each(:basket, :glare) }.game()
   for _ in 0..3 { _ = game.show(pose_of([:up, :blink])) }
   expect game.treaties.is_empty()
 }
 
 test "keeping a treaty of turns passes the turn, and bears out the blink" {
-  var game = under_treaty(:turns)
+  var game = Setup { treaties: [(:radiator, :turns)] }.game()
   expect game.act(:yield) == :you_kept_treaty
-  expect game.treaties.get(:hallway)?.entitled == :you
+  expect game.treaties.get(:radiator)?.entitled == :you
   expect game.memory.record(:blink) == Record { kept: 2 }
 }
 
 test "she keeps a treaty, even when she's prickly" {
-  var game = under_treaty(:you_first)
-  game.today = Scene { errand: :moth, mood: :prickly, cover: :nothing }
+  var game = Setup { errand: :moth, mood: :prickly, treaties: [(:hallway, :you_first)] }.game()
   expect game.act(:hold) == :she_kept_treaty
 }
 
 test "taking her turn voids the treaty, and proves the blink false" {
-  var game = under_treaty(:she_first)
+  var game = Setup { treaties: [(:radiator, :she_first)] }.game()
   expect game.act(each(:hold, :push)) == :breach
   expect game.treaties.is_empty()
   expect game.memory.record(:blink).bluff_count() == 1
 }
 
 test "a broken treaty costs goodwill, and she is prickly on the next day" (seed: Seed) {
-  var game = Game { ..under_treaty(each(:she_first, :turns)), seed }
+  var game = Setup { seed, treaties: [(:radiator, each(:she_first, :turns))] }.game()
   _ = game.act(each(:hold, :push))
   expect game.relations == Relations { goodwill: 5, respect: 10 }
   expect game.today.mood == :prickly
@@ -114,7 +97,7 @@ test "a broken treaty costs goodwill, and she is prickly on the next day" (seed:
 test "after a peaceful day she may be in any mood, but cover never stays" {
   var moods = Set<Mood>()
   for seed in 0..40 {
-    var game = Game { ..summit(:coat), seed: Seed(seed) }
+    var game = Setup { seed: Seed(seed), cover: :coat }.game()
     _ = game.act(:yield)
     expect game.today.cover == :nothing
     moods.add(game.today.mood)
@@ -124,9 +107,9 @@ test "after a peaceful day she may be in any mood, but cover never stays" {
 }
 
 test "a treaty can be replaced by assent" {
-  var game = under_treaty(:she_first)
+  var game = Setup { treaties: [(:radiator, :she_first)] }.game()
   _ = game.show(pose_of([:up, :blink]))
-  expect game.terms_on(:hallway) == :turns
+  expect game.terms_on(:radiator) == :turns
 }
 
 // What NOTES.md says that each ending does to goodwill and to respect, given the respect before it.
@@ -150,7 +133,7 @@ test "each ending moves both gauges by its own amounts, from any levels" {
   outcome = each(Outcome.all)
   for goodwill in 0..=10 {
     for respect in 0..=10 {
-      var game = Game { seed: 1, relations: Relations { goodwill, respect } }
+      var game = Setup { goodwill, respect }.game()
       game.end_day(outcome)
       (more_goodwill, more_respect) = expected_shift(outcome, respect)
       expect game.relations.goodwill == (goodwill + more_goodwill).clamp(0, 10)
@@ -251,11 +234,14 @@ test "a peacetime bluffer can have every treaty but a bargain, until that word i
 // The proof doesn't say that a matter ever comes up without cover.
 test "turns on all three matters can be won from any terms, without a breach" (
   seed: Seed,
-  relations: Relations,
-  treaties: Map<Matter, Treaty>,
+  goodwill: Level,
+  respect: Level,
+  signed: Map<Matter, Terms>,
+  your_turns: List<Matter>,
   moves: List<Move>,
 ) {
-  var game = Game { seed, relations, treaties }
+  treaties = signed.map((matter, terms) => (matter, terms))
+  var game = Setup { seed, goodwill, respect, ledger: [], treaties, your_turns }.game()
   game.play(moves)
   before = copy game
   win_turns(edit game)
@@ -273,7 +259,7 @@ test "any game that was played can be saved and read back" (seed: Seed, moves: L
 }
 
 test "a game that's ripe for bargains reads back after every move" (moves: List<Move>) {
-  var game = summit()
+  var game = Setup {}.game()
   for move in moves {
     game.play([move])
     expect json.decode_saved<Game>(json.encode(game)) == game
@@ -282,18 +268,17 @@ test "a game that's ripe for bargains reads back after every move" (moves: List<
 
 test "turns on all three matters can be won from any bargain, without a breach" (
   seed: Seed,
-  relations: Relations,
+  goodwill: Level,
+  respect: Level,
 ) {
-  var game = Game { seed, relations }
-  game.sign(:bargain(each(all_bargains())))
+  var game = Setup { seed, goodwill, respect, ledger: [], bargain: each(all_bargains()) }.game()
   win_turns(edit game)
   expect Matter.all.all(matter => game.terms_on(matter) == :turns)
   expect game.memory.record(:blink).bluff_count() == 0
 }
 
 test "she doesn't push after she has blinked, unless her draft has been dropped" {
-  var game = summit()
-  game.today = Scene { errand: :moth, mood: :prickly, cover: :nothing }
+  var game = Setup { errand: :moth, mood: :prickly }.game()
   expect game.show(pose_of([:blink])).hers.pose.tail == :up
   var dropped = copy game
   expect game.act(:hold) == :vigil

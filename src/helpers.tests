@@ -1,10 +1,80 @@
-import json
-import ./game { Game }
-import ./hallway { Matter }
-import ./memory { Memory }
-import ./pose { Gesture, Pose }
-import ./scene { Scene }
-import ./treaty { Bargain, Treaty }
+// What the tests of several modules share.
+import ./game { Game, Score }
+import ./hallway { Errand, Matter }
+import ./memory { Record }
+import ./outcome { Level }
+import ./pose { Conduct, Gesture, Pose }
+import ./rival { Mood }
+import ./scene { Day, Seed }
+import ./session { Session }
+import ./sight { Cover }
+import ./treaty { Bargain, Terms }
+
+// The game that a test starts from, unless that's a new one. A test names only what's special. By
+// default it's a radiator day in plain view, and she is ready to sign any terms.
+pub data Setup {
+  seed: Seed = 1,
+  day: Day = 2,  // It has to be above every count in the ledger and the score.
+  errand: Errand = :chill,
+  mood: Mood = :drowsy,
+  cover: Cover = :nothing,
+  goodwill: Level = 10,
+  respect: Level = 10,
+  ledger: List<(Gesture, Record)> = [page(:blink, kept: 1)],
+  treaties: List<(Matter, Terms)> = [],
+  your_turns: List<Matter> = [],  // Under any other treaty of turns, hers is next.
+  bargain: Bargain? = none,       // Its halves are added to the treaties.
+  score: Score = Score {},
+}
+
+// It's read as the program reads a file, so no test can start from a game that would be refused.
+pub fn Setup.game(self) -> Game {
+  Game.from_saved(@saved()) else panic("the program would refuse {@saved()}")
+}
+
+pub fn Setup.sitting(self) -> Session { Session(@game()) }
+
+// This is written by hand, with the talks in their first layout, so it doesn't follow the encoder.
+pub fn Setup.saved(self) -> Text {
+  var treaties = copy @treaties, bargain = ""
+  if @bargain is some(Bargain { yours, hers }) {
+    treaties.extend([(yours, :you_first), (hers, :she_first)])
+    bargain = ",\"bargain\":\{\"yours\":\"{yours.name}\",\"hers\":\"{hers.name}\"}"
+  }
+
+  signed = treaties.map(((matter, terms)) => {
+    is_yours = terms is :you_first or (terms is :turns and @your_turns.has(matter))
+    entitled = if is_yours { "you" } else { "her" }
+    "[\"{matter.name}\",\{\"terms\":\"{terms.name}\",\"entitled\":\"{entitled}\"}]"
+  })
+
+  pages = @ledger.map(((gesture, record)) => {
+    "[\"{gesture.name}\",\{\"kept\":{record.kept},\"bluffs\":{record.bluffs}}]"
+  })
+
+  """
+    \{"seed":{@seed},"day":{@day},
+    "today":\{"errand":"{@errand.name}","mood":"{@mood.name}","cover":"{@cover.name}"},
+    "talks":\{"latest":\{"pose":\{}},"seen":[]},
+    "memory":\{"records":[{pages.join(",")}]},
+    "relations":\{"goodwill":{@goodwill},"respect":{@respect}},
+    "treaties":[{signed.join(",")}]{bargain},
+    "score":\{"you":{@score.you},"her":{@score.her}}}
+    """
+}
+
+// A page of her ledger. Its bluffs are filed under a push, or under a hold if it promises to push.
+pub fn page(gesture: Gesture, kept: Int, bluffs: Int = 0) -> (Gesture, Record) {
+  instead: Conduct = if gesture.is_kept_by(:push) { :hold } else { :push }
+  var record = Record { kept }
+  record.bluffs[Int(instead)] = bluffs
+  (gesture, record)
+}
+
+// The same terms on each of these matters.
+pub fn treaties_on(matters: [Matter], terms: Terms) -> List<(Matter, Terms)> {
+  matters.map(matter => (matter, terms))
+}
 
 pub fn pose_of(gestures: [Gesture]) -> Pose {
   var pose = Pose {}
@@ -34,32 +104,6 @@ pub fn all_bargains() -> List<Bargain> {
   Matter.all.flat_map(yours => {
     Matter.all.filter(hers => hers != yours).map(hers => Bargain { yours, hers })
   })
-}
-
-// A meeting at which she is ready for any terms. It's read as a saved game, since no other module
-// can put a Game together.
-pub fn summit_at(
-  today: Scene,
-  treaties: [(Matter, Treaty)] = [],
-  bargain: Bargain? = none,
-  memory: Memory? = none,
-) -> Game {
-  var all = copy treaties, link = "null"
-  if bargain is some(Bargain { yours, hers }) {
-    all.extend([(yours, Treaty(:you_first)), (hers, Treaty(:she_first))])
-    link = "\{\"yours\":\"{yours.name}\",\"hers\":\"{hers.name}\"}"
-  }
-
-  signed = all.map(((matter, treaty)) => "[\"{matter.name}\",{json.encode(treaty)}]")
-  ledger = memory.map(given => json.encode(given)) else `{"records":[["blink",{"kept":1}]]}`
-  saved = """
-    \{"seed":1,"day":2,
-    "today":\{"errand":"{today.errand.name}","mood":"{today.mood.name}","cover":"{today.cover.name}"},
-    "memory":{ledger},
-    "relations":\{"goodwill":10,"respect":10},
-    "treaties":[{signed.join(",")}],"bargain":{link}}
-    """
-  json.decode_saved<Game>(saved) catch e { panic("{e}") }
 }
 
 // The printed lines as one, so that a test needn't know where they were broken.

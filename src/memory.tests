@@ -1,4 +1,4 @@
-import ./helpers { pose_of }
+import ./helpers { Setup, page, pose_of }
 
 fn Memory.expectations(self, gestures: [Gesture]) -> List<i128> {
   Conduct.all.map(conduct => @expectation(Sight(pose_of(gestures), :nothing), conduct))
@@ -67,27 +67,16 @@ test "the player's word counts every gesture's entries, as if they were one gest
   expect memory.word() == Trust { chances: 4 + 11, out_of: 6 + 11 + 2 * 3 }
 }
 
-// Her memory of one gesture, which was true so many times and then false so many.
-fn memory_of(gesture: Gesture, kept: Int, bluffs: Int) -> Memory {
-  var memory = Memory()
-  for _ in 0..kept { memory.note_kept(gesture) }
-  for _ in 0..bluffs {
-    memory.note_bluff(gesture, if gesture.is_kept_by(:push) { :hold } else { :push })
-  }
-
-  memory
-}
-
 test "after an amnesty, a gesture that has bluffed is as good as new" {
   (kept, bluffs) = each((0, 1), (1, 6), (3, 1), (4, 1), (8, 2))  // The last two are at just 4 in 6.
-  var memory = memory_of(each(Gesture.all), kept, bluffs)
+  var memory = Setup { day: 30, ledger: [page(each(Gesture.all), kept, bluffs)] }.game().memory
   memory.grant_amnesty()
   expect memory == Memory()
 }
 
 test "an amnesty leaves a gesture that was never false, or that she trusts more than a new one" {
   (kept, bluffs) = each((0, 0), (1, 0), (5, 1), (9, 2), (20, 1))
-  before = memory_of(each(Gesture.all), kept, bluffs)
+  before = Setup { day: 30, ledger: [page(each(Gesture.all), kept, bluffs)] }.game().memory
   var memory = copy before
   memory.grant_amnesty()
   expect memory == before

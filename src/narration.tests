@@ -1,9 +1,6 @@
 import ./hallway { Matter }
-import ./helpers { pose_of, summit_at, unwrapped }
-import ./scene { Scene }
-import ./treaty { Bargain, Terms, Treaty }
-
-const clear_day = Scene { errand: :chill, mood: :brisk, cover: :nothing }
+import ./helpers { Setup, pose_of, treaties_on, unwrapped }
+import ./treaty { Bargain, Terms }
 
 // Shows the gestures, acts, and returns what's told of the evening.
 fn end_of_day(edit game: Game, gestures: [Gesture], conduct: Conduct) -> List<Text> {
@@ -22,24 +19,23 @@ fn reply_to(take game: Game, gestures: [Gesture]) -> Text {
 test "the morning names the part that's really hidden" {
   cover = each(Cover.all)
   part = each(Part.all)
-  told = unwrapped(morning(summit_at(Scene { ..clear_day, cover })))
+  told = unwrapped(morning(Setup { cover }.game()))
   expect told.contains("neither can see the other's {part.name}") == (cover.hides == part)
 }
 
 test "the picture is blotted out whenever there's cover" {
   cover = each(Cover.all)
-  expect reply_to(summit_at(Scene { ..clear_day, cover }), []).contains("###")
-    == (cover != :nothing)
+  expect reply_to(Setup { cover }.game(), []).contains("###") == (cover != :nothing)
 }
 
 test "the morning names her mood" {
   mood = each(Mood.all)
-  expect unwrapped(morning(summit_at(Scene { ..clear_day, mood }))).contains("She is {mood.name},")
+  expect unwrapped(morning(Setup { mood }.game())).contains("She is {mood.name},")
 }
 
 test "the tail on the screen is the one that tells her plan" {
   gesture = each(Gesture.aside, :forward, :flat)
-  var game = summit_at(Scene { ..clear_day, mood: each(Mood.all) })
+  var game = Setup { mood: each(Mood.all) }.game()
   told = reply_to(game, [gesture])
   _ = game.show(pose_of([gesture]))
   expect told.contains("tail low") == (game.her_plan() == :yield)
@@ -55,7 +51,7 @@ test "her forecast follows the player's record" {
 }
 
 test "the evening tells of a breach, and of what it cost" {
-  var game = summit_at(clear_day, [(:radiator, Treaty(:turns))])
+  var game = Setup { treaties: [(:radiator, :turns)] }.game()
   expect end_of_day(edit game, [:forward], :hold) == [
     "It was her turn. You go first over her astonishment, and the treaty is void.",
     "  ears forward: proved true. Her trust in it: 66% -> 71%",
@@ -73,9 +69,9 @@ test "an ending never says that the wrong cat went first" {
 }
 
 test "she names the reason that she declines" {
-  glare = summit_at(Scene { ..clear_day, cover: :glare })
+  glare = Setup { cover: :glare }.game()
   expect reply_to(glare, [:up]).contains("She declines: nothing can be signed in this glare")
-  settled = summit_at(clear_day, [(:radiator, Treaty(:turns))])
+  settled = Setup { treaties: [(:radiator, :turns)] }.game()
   expect reply_to(settled, [:up]).contains("She declines: those are the terms that you already")
   expect not reply_to(settled, [:flat, :up]).contains("declines")
 
@@ -90,7 +86,7 @@ test "she names the reason that she declines" {
 // What's told when the radiator is signed on these terms, if some other matters are settled on them
 // too.
 fn signing(terms: Terms, settled: [Matter]) -> Text {
-  var game = summit_at(clear_day, settled.map(matter => (matter, Treaty(terms))))
+  var game = Setup { treaties: treaties_on(settled, terms) }.game()
   before = copy game
   ears: Gesture = match terms {
     :she_first => :aside
@@ -109,7 +105,7 @@ test "the third treaty earns an epilogue that suits the terms, and play goes on"
   expect signing(:you_first, [:hallway, :bowl]).contains("the Sun Cat")
   expect signing(:she_first, [:hallway, :bowl]).contains("the Doormat")
 
-  var at_peace = summit_at(clear_day, Matter.all.map(matter => (matter, Treaty(:turns))))
+  var at_peace = Setup { treaties: treaties_on(Matter.all, :turns) }.game()
   expect not unwrapped(end_of_day(edit at_peace, [], :yield)).contains("PEACE")
 }
 
@@ -117,7 +113,7 @@ test "the epilogue's title says who goes first in more matters, for every set of
   terms = [each(Terms.all), each(Terms.all), each(Terms.all)]
   yours = terms.count(signed => signed is :you_first)
   hers = terms.count(signed => signed is :she_first)
-  game = summit_at(clear_day, Matter.all.map(matter => (matter, Treaty(terms[Int(matter)]))))
+  game = Setup { treaties: Matter.all.map(matter => (matter, terms[Int(matter)])) }.game()
   told = unwrapped(treaty_narration.epilogue(game))
   expect told.contains("the Sun Cat") == (yours == 3)
   expect told.contains("a Great Power") == (hers < yours < 3)
@@ -136,12 +132,12 @@ const bowl_for_radiator = Bargain { yours: :bowl, hers: :radiator }
 const radiator_for_bowl = Bargain { yours: :radiator, hers: :bowl }
 
 test "the morning and the epilogue say what each half of a bargain is in exchange for" {
-  her_day = summit_at(clear_day, [(:hallway, Treaty(:turns))], bowl_for_radiator)
+  her_day = Setup { treaties: [(:hallway, :turns)], bargain: bowl_for_radiator }.game()
   expect unwrapped(morning(her_day)).ends_with(
     "Under the Grand Bargain, and in exchange for the bowl, she goes first today. Yield, or you "
       + "break it."
   )
-  expect unwrapped(morning(summit_at(clear_day, bargain: radiator_for_bowl)))
+  expect unwrapped(morning(Setup { bargain: radiator_for_bowl }.game()))
     .ends_with("in exchange for the bowl, you go first today. Hold, and she will give way.")
   expect treaty_narration.epilogue(her_day)[2..5] == [
     "  hallway:  You take turns.",
@@ -152,7 +148,7 @@ test "the morning and the epilogue say what each half of a bargain is in exchang
 }
 
 test "a breach ends all of a bargain, and costs what any breach does" {
-  var game = summit_at(clear_day, [(:hallway, Treaty(:turns))], bowl_for_radiator)
+  var game = Setup { treaties: [(:hallway, :turns)], bargain: bowl_for_radiator }.game()
   expect end_of_day(edit game, [], each(:hold, :push)) == [
     "It was her turn. You go first over her astonishment, and the treaty is void.",
     "The Grand Bargain is at an end, and the bowl has no treaty.",
@@ -163,7 +159,7 @@ test "a breach ends all of a bargain, and costs what any breach does" {
 }
 
 test "a new treaty on either half ends all of a bargain" {
-  var game = summit_at(clear_day, bargain: each(bowl_for_radiator, radiator_for_bowl))
+  var game = Setup { bargain: each(bowl_for_radiator, radiator_for_bowl) }.game()
   before = copy game
   _ = game.show(pose_of([:up, :blink]))
   expect evening(before, game, :signing)[1]
@@ -173,13 +169,13 @@ test "a new treaty on either half ends all of a bargain" {
 
 test "neither cat can have a bargain's half signed as a treaty of its own" {
   (bargain, ears) = each((bowl_for_radiator, Gesture.aside), (radiator_for_bowl, Gesture.flat))
-  expect reply_to(summit_at(clear_day, bargain: bargain), [ears, :up, :blink])
+  expect reply_to(Setup { bargain }.game(), [ears, :up, :blink])
     .ends_with("She declines: those are the terms that you already have.")
 }
 
 test "a bargain outlasts a breach of the third matter's treaty" {
   bargain = Bargain { yours: :hallway, hers: :bowl }
-  var game = summit_at(clear_day, [(:radiator, Treaty(:turns))], bargain)
+  var game = Setup { treaties: [(:radiator, :turns)], bargain }.game()
   expect not unwrapped(end_of_day(edit game, [], :push)).contains("Bargain")
   expect game.bargain == bargain
 }

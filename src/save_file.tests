@@ -1,6 +1,5 @@
-import ./helpers { pose_of, summit_at }
+import ./helpers { Setup, pose_of }
 import ./pose { Conduct, Gesture, Pose }
-import ./scene
 import ./treaty { Bargain }
 
 fn game_in(saved: Str) -> Game? { SaveFile { path: "cats", contents: concat([saved]) }.game() }
@@ -56,7 +55,7 @@ const optional_pieces: List<Text> = [
 
 // A game with something in every part: a pose, a drafted bargain, a ledger and a signed bargain.
 fn full_game() -> Game {
-  var game = summit_at(scene.first, bargain: Bargain { yours: :bowl, hers: :hallway })
+  var game = Setup { errand: :patrol, bargain: Bargain { yours: :bowl, hers: :hallway } }.game()
   _ = game.show(Pose { ears: :flat, tail: :up, eyes: :staring, paw: :bowl })
   game
 }

@@ -1,10 +1,10 @@
 import ./hallway { Errand, Matter }
-import ./helpers { all_bargains, all_poses, all_poses_and_paws, summit_at, unwrapped }
-import ./memory { Memory }
+import ./helpers {
+  Setup, all_bargains, all_poses, all_poses_and_paws, page, treaties_on, unwrapped,
+}
 import ./pose { Gesture }
-import ./scene { Scene }
 import ./sight { Cover }
-import ./treaty { Bargain, Terms, Treaty }
+import ./treaty { Bargain, Terms }
 
 // What the last of these lines prints.
 fn Session.play(edit self, lines: [Str]) -> Text {
@@ -81,12 +81,8 @@ fn Session.read(edit self, lines: [Str]) -> Text {
   unwrapped(@play(lines).lines().map(line => Text(line)))
 }
 
-fn at_summit(cover: Cover = :nothing) -> Session {
-  Session(summit_at(Scene { errand: :chill, mood: :drowsy, cover }))
-}
-
 test "the subtitle on the screen knows the matter and the cover" {
-  var sitting = at_summit(:basket)
+  var sitting = Setup { cover: :basket }.sitting()
   expected =
     `You: ears aside, tail lashing, eyes relaxed "After you. I have lately come to find the `
       + `cold bracing. (Off the record, behind the laundry basket: I am measuring the distance.)"`
@@ -95,14 +91,14 @@ test "the subtitle on the screen knows the matter and the cover" {
 }
 
 test "a blink is subtitled as assent while a draft is on the table, and as goodwill once it lapses" {
-  var sitting = at_summit()
+  var sitting = Setup {}.sitting()
   expect sitting.read(["tail up", "show", "blink"])
     .ends_with(`"I hereby assent that we shall take turns."`)
   expect sitting.read(["relax", "show", "blink"]).ends_with(`"I mean you no harm."`)
 }
 
 test "the player never signs anything but what the subtitle assented to" {
-  var opened = at_summit(each(Cover.all))
+  var opened = Setup { cover: each(Cover.all) }.sitting()
   _ = opened.play([each("aside", "forward", "flat"), each("up", "blink", "low"), "show", "relax"])
   for pose in all_poses() {
     var sitting = copy opened
@@ -116,7 +112,7 @@ test "the player never signs anything but what the subtitle assented to" {
 }
 
 test "her subtitle on the screen knows the matter, her mood and the cover" {
-  var in_view = at_summit(), covered = at_summit(:basket)
+  var in_view = Setup {}.sitting(), covered = Setup { cover: :basket }.sitting()
   expect in_view.read(["flat", "show"]).contains(
     `The Duchess: ears aside, tail low, eyes relaxed "Go by, if you must, but do it quietly. `
       + `The radiator has been overrated since the autumn."`
@@ -127,7 +123,7 @@ test "her subtitle on the screen knows the matter, her mood and the cover" {
 }
 
 test "her assent at a signing is to that day's treaty, and not the next day's" {
-  var sitting = at_summit()
+  var sitting = Setup {}.sitting()
   expect sitting.read(["up", "blink", "show"]).contains(
     `"We assent to the Radiator Accord. That was a blink, and not the beginning of a nap." `
       + "SIGNED: the Radiator Accord. You take turns."
@@ -141,9 +137,8 @@ fn advice(morning: Str) -> Str? {
 }
 
 test "a player who does as each morning says breaks no treaty, and goes first when it says so" {
-  treaties = Matter.all.map(matter => (matter, Treaty(each(Terms.all))))
-  var sitting =
-    Session(summit_at(Scene { errand: :chill, mood: :prickly, cover: :nothing }, treaties))
+  treaties = Matter.all.map(matter => (matter, each(Terms.all)))
+  var sitting = Setup { mood: :prickly, treaties }.sitting()
   var printed = unwrapped(sitting.welcome())
   for _ in 0..12 {
     before = copy sitting.game
@@ -154,15 +149,14 @@ test "a player who does as each morning says breaks no treaty, and goes first wh
     is_hers = morning.contains("she goes first today")
     expect is_yours != is_hers
     printed = sitting.read([advice(morning) else panic("no advice in: {morning}")])
-    expect treaties.all(((matter, treaty)) => sitting.game.terms_on(matter) == treaty.terms)
+    expect treaties.all(((matter, terms)) => sitting.game.terms_on(matter) == terms)
     expect (sitting.game.score.you > before.score.you) == is_yours
     expect (sitting.game.score.her > before.score.her) == is_hers
   }
 }
 
 test "a treaty on another matter isn't brought up" {
-  today = Scene { errand: :chill, mood: :drowsy, cover: :nothing }
-  sitting = Session(summit_at(today, [(:bowl, Treaty(each(Terms.all)))]))
+  sitting = Setup { treaties: [(:bowl, each(Terms.all))] }.sitting()
   expect not unwrapped(sitting.welcome()).contains("Under")
 }
 
@@ -172,7 +166,7 @@ test "the terms that are announced are the terms that are signed" {
     ("forward", Terms.turns, "You take turns."),
     ("flat", Terms.you_first, "You go first."),
   )
-  var sitting = at_summit()
+  var sitting = Setup {}.sitting()
   offer = "On the table: {words} To sign, `blink` and `show`."
   expect sitting.read([ears, "up", "show"]).ends_with(offer)
   expect unwrapped(Session(sitting.game).welcome()).ends_with(offer)
@@ -183,7 +177,7 @@ test "the terms that are announced are the terms that are signed" {
 }
 
 test "a blink and a raised tail last for one showing, seen or not, and other gestures stay" {
-  var fleeting = at_summit(each(:basket, :glare)), lasting = at_summit()
+  var fleeting = Setup { cover: each(:basket, :glare) }.sitting(), lasting = Setup {}.sitting()
   expect fleeting.read(["flat", "up", "blink", "show", "look"])
     .contains("You: ears flat, tail relaxed, eyes relaxed")
   expect lasting.read(["flat", "low", "away", "show", "look"])
@@ -200,7 +194,7 @@ test "a refused demand doesn't get in the way of accepting her counteroffer" {
 test "nothing that follows a showing depends on a hidden part" {
   hidden = each(Gesture.all)
   cover = Cover.all.first_where(cover => cover.hides == hidden.part) else panic("each has a cover")
-  var plain = at_summit(cover)
+  var plain = Setup { cover }.sitting()
   _ = plain.play([each("aside", "flat"), each("up", "lashing"), each("blink", "away")])
   var sly = copy plain
   _ = sly.play([hidden.name])
@@ -210,13 +204,13 @@ test "nothing that follows a showing depends on a hidden part" {
 }
 
 test "relaxing one part leaves the others" {
-  var sitting = at_summit()
+  var sitting = Setup {}.sitting()
   expect sitting.read(["flat", "low", "away", "relax tail"])
     .starts_with("You: ears flat, tail relaxed, eyes away")
 }
 
 test "the paw is lowered by relaxing it or by a showing, and not by relaxing another part" {
-  var sitting = at_summit(each(Cover.all))
+  var sitting = Setup { cover: each(Cover.all) }.sitting()
   expect sitting.read(["flat", "paw bowl", "relax tail"])
     .starts_with("You: ears flat, tail relaxed, eyes relaxed, paw at the bowl")
   expect not sitting.read([each("relax paw", "paw relaxed", "relax", "show"), "look"])
@@ -224,7 +218,7 @@ test "the paw is lowered by relaxing it or by a showing, and not by relaxing ano
 }
 
 test "the paw's choices are listed for the word alone, or with one that's unknown" {
-  var sitting = at_summit()
+  var sitting = Setup {}.sitting()
   expect sitting.respond(each("paw", "paw sofa")) == [
     "With your paw, you can point at:",
     "  paw hallway    the hallway",
@@ -235,7 +229,7 @@ test "the paw's choices are listed for the word alone, or with one that's unknow
 }
 
 test "the warning of an unshown pose comes exactly when she hasn't seen what's visible" {
-  var shown = at_summit(:basket)
+  var shown = Setup { cover: :basket }.sitting()
   _ = shown.play(["flat", "show"])
   var changed = copy shown
   expect not shown.read(["lashing", "yield"]).contains("You didn't show her")
@@ -243,13 +237,13 @@ test "the warning of an unshown pose comes exactly when she hasn't seen what's v
 }
 
 test "the player is warned of a fresh blink that she hasn't seen" {
-  var sitting = at_summit()
+  var sitting = Setup {}.sitting()
   expect sitting.read(["blink", "show", "blink"]).contains("I hereby assent")
   expect sitting.read(["yield"]).starts_with("(You didn't show her that last pose.)")
 }
 
 test "the player is warned of a threat that she hasn't seen withdrawn" {
-  var sitting = at_summit()
+  var sitting = Setup {}.sitting()
   expect sitting.read(["flat", "show", "relax", "hold"])
     .starts_with("(You didn't show her that last pose.)")
 }
@@ -257,7 +251,7 @@ test "the player is warned of a threat that she hasn't seen withdrawn" {
 test "acting warns exactly when a visible part has changed since the last move" (
   commands: List<Command>,
 ) {
-  var sitting = at_summit(each(Cover.all)), after_move = Pose {}
+  var sitting = Setup { cover: each(Cover.all) }.sitting(), after_move = Pose {}
   for command in commands {
     hidden = sitting.game.today.cover.hides
     has_changed = Part.all.any(
@@ -270,7 +264,7 @@ test "acting warns exactly when a visible part has changed since the last move" 
 }
 
 test "a signing is told as one, and judges no signal" {
-  var sitting = at_summit()
+  var sitting = Setup {}.sitting()
   expect sitting.read(["flat", "up", "blink", "show"]).contains(
     "Noses are touched. She feels that she has been generous enough for now. "
       + "Goodwill 7/10 (-3), respect 10/10  === Day 3"
@@ -282,7 +276,7 @@ test "a signing is told as one, and judges no signal" {
 test "a sitting that's taken up after any move goes on from the same visible pose" (
   commands: List<Command>,
 ) {
-  var sitting = at_summit(each(Cover.all))
+  var sitting = Setup { cover: each(Cover.all) }.sitting()
   for command in commands {
     _ = sitting.obey(command)
     if command is not :show | :act(_) { continue }
@@ -311,15 +305,14 @@ fn help_rules_out(gesture: Gesture, conduct: Conduct, is_breach: Bool) -> Bool {
 
 test "her trust in a signal falls just when the player has done what the help says it rules out" {
   treaties = each(
-    List<(Matter, Treaty)>(),
-    [(:radiator, Treaty(:she_first))],
-    [(:radiator, Treaty(:turns))],
-    [(:radiator, Treaty(:you_first))],
+    List<(Matter, Terms)>(),
+    [(:radiator, :she_first)],
+    [(:radiator, :turns)],
+    [(:radiator, :you_first)],
   )
   shown = each(Gesture.all)
   conduct = each(Conduct.all)
-  var sitting =
-    Session(summit_at(Scene { errand: :chill, mood: :drowsy, cover: :nothing }, treaties))
+  var sitting = Setup { treaties }.sitting()
   before = copy sitting.game.memory
   is_breach = sitting.play([shown.name, "show", conduct.name]).contains("the treaty is void")
   for gesture in Gesture.all {
@@ -344,8 +337,7 @@ test "a new bargain ends the old one, and the evening names only a matter that's
   earlier = each(all_bargains())
   later = each(all_bargains())
   errand = each(Errand.all.filter(errand => later.traded_for(errand.matter) is not none))
-  var sitting =
-    Session(summit_at(Scene { errand, mood: :brisk, cover: :nothing }, bargain: earlier))
+  var sitting = Setup { errand, bargain: earlier }.sitting()
   told = sitting.type_all(offer_of(later, errand.matter) + ["blink", "show"])
   if later.yours == earlier.yours or later.hers == earlier.hers {
     expect told.contains("She declines: a bargain has to give each of you something new.")
@@ -364,7 +356,7 @@ test "a new bargain ends the old one, and the evening names only a matter that's
 }
 
 test "a bargain is signed just when the subtitle assented to it, and then nothing else is" {
-  var opened = at_summit(each(Cover.all))
+  var opened = Setup { cover: each(Cover.all) }.sitting()
   _ = opened.play([
     each("aside", "forward", "flat"),
     "up",
@@ -388,14 +380,14 @@ test "a bargain is signed just when the subtitle assented to it, and then nothin
 }
 
 test "a bargain's draft lapses unless the very next pose assents" {
-  var sitting = at_summit()
+  var sitting = Setup {}.sitting()
   expect sitting.read(["flat", "up", "paw bowl", "show"]).contains("On the table: The radiator")
   _ = sitting.play([each("show", "hold"), "blink", "show"])
   expect sitting.game.treaties.is_empty()
 }
 
 test "the player is told just when a showing takes a bargain off the table, and signs nothing" {
-  var opened = at_summit(each(Cover.all))
+  var opened = Setup { cover: each(Cover.all) }.sitting()
   _ = opened.play([each("aside", "forward", "flat"), "up", "paw bowl", "show"])
   had_bargain = opened.game.talks.draft is some(:bargain(_))
   news = "The Grand Bargain is off the table."
@@ -411,27 +403,20 @@ test "the player is told just when a showing takes a bargain off the table, and 
   expect not opened.read([each("yield", "hold", "push")]).contains(news)
 }
 
-// A meeting at which she will sign, with this ledger and these matters settled. Each page is a
-// gesture's true and false counts, and the blink gets enough true ones to be trusted.
-fn at_summit_after(pages: Map<Gesture, (u8, u8)>, settled: [Matter]) -> Session {
-  var memory = Memory()
-  for gesture, (kept, bluffs) in pages {
-    instead: Conduct = if gesture.is_kept_by(:push) { :hold } else { :push }
-    for _ in 0..kept { memory.note_kept(gesture) }
-    for _ in 0..bluffs { memory.note_bluff(gesture, instead) }
-  }
-
-  owed = 4 * memory.record(:blink).bluff_count() + 1
-  for _ in 0..owed { memory.note_kept(:blink) }
-  today = Scene { errand: :chill, mood: :drowsy, cover: :nothing }
-  Session(summit_at(today, settled.map(matter => (matter, Treaty(:she_first))), memory: memory))
-}
-
 test "a signing's evening names just the pages that changed, whatever is in her ledger" (
   pages: Map<Gesture, (u8, u8)>,
 ) {
   settled = [Matter.bowl, :hallway, :radiator][..each(1..=3)]  // Today's is the radiator.
-  var sitting = at_summit_after(pages, settled)
+
+  // She signs only if she trusts the blink, and it takes four true ones to make up for a false one.
+  (true_blinks, false_blinks) = pages.get(:blink) else (0, 0)
+  blink = page(:blink, Int(true_blinks) + 4 * Int(false_blinks) + 1, false_blinks)
+  others = pages.filter_map((gesture, counts) => {
+    if gesture is :blink { none } else { page(gesture, counts.0, counts.1) }
+  })
+
+  ledger = others + [blink]
+  var sitting = Setup { day: 2000, ledger, treaties: treaties_on(settled, :she_first) }.sitting()
   before = copy sitting.game.memory
   told = sitting.read(["up", "blink", "show"])
   after = sitting.game.memory
@@ -450,11 +435,7 @@ test "a signing's evening names just the pages that changed, whatever is in her 
 test "near two thirds, the ledger shows more than 66% just when she finds it enough" {
   bluffs = each(0..=40)
   kept = max(4 * bluffs + each(-1, 0, 1, 2), 0)
-  var memory = Memory()
-  for _ in 0..kept { memory.note_kept(:blink) }
-  for _ in 0..bluffs { memory.note_bluff(:blink, :push) }
-  var sitting =
-    Session(summit_at(Scene { errand: :chill, mood: :drowsy, cover: :nothing }, memory: memory))
+  var sitting = Setup { day: 300, ledger: [page(:blink, kept, bluffs)] }.sitting()
   rows = sitting.respond("status").filter(row => row.contains("blink") or row.contains("your word"))
   figures = rows.filter_map(row => row.last_bytes(3).trim_suffix("%").to_int())
   is_signed = sitting.read(["flat", "up", "paw bowl", "blink", "show"]).contains("SIGNED")
