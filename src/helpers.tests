@@ -106,6 +106,19 @@ pub fn all_bargains() -> List<Bargain> {
   })
 }
 
+// Types these lines, and returns what the last one prints, unwrapped.
+pub fn play(edit sitting: Session, lines: [Text]) -> Text {
+  var printed = List<Text>()
+  for line in lines { printed = sitting.respond(line) }
+  unwrapped(printed)
+}
+
+// The lines that strike this pose, starting from a relaxed one.
+pub fn lines_for(pose: Pose) -> List<Text> {
+  pose.gestures().map(gesture => Text(gesture.name))
+    + if pose.paw is some(matter) { ["paw {matter.name}"] } else { [] }
+}
+
 // The printed lines as one, so that a test needn't know where they were broken.
 pub fn unwrapped(lines: [Text]) -> Text { lines.map(line => Text(line.trim())).join(" ") }
 

@@ -1,84 +1,77 @@
 import ./hallway { Errand, Matter }
 import ./helpers {
-  Setup, all_bargains, all_poses, all_poses_and_paws, page, treaties_on, unwrapped,
+  Setup, all_bargains, all_poses, all_poses_and_paws, lines_for, page, play, treaties_on, unwrapped,
 }
 import ./pose { Gesture }
 import ./sight { Cover }
 import ./treaty { Bargain, Terms }
-
-// What the last of these lines prints.
-fn Session.play(edit self, lines: [Str]) -> Text {
-  var printed = ""
-  for line in lines { printed = @respond(line).join("\n") }
-  printed
-}
 
 test "a subtitle doesn't depend on the seed, or on how the pose was reached" (
   seed: u32,
   detours: List<Gesture>,
 ) {
   var direct = Session(Game(1)), winding = Session(Game(seed))
-  for gesture in detours { _ = winding.play([gesture.name]) }
-  expect winding.play(["relax", "show", "tail lashing", "ears aside"])
-    == direct.play(["ears aside", "tail lashing"])
+  for gesture in detours { _ = play(edit winding, [gesture.name]) }
+  _ = play(edit winding, ["relax", "show", "tail lashing"])
+  _ = play(edit direct, ["ears aside"])
+  expect winding.respond("ears aside") == direct.respond("tail lashing")
 }
 
 test "a pose that wasn't shown isn't judged, and the player is told" {
   var sitting = Session(Game(1))
-  printed = sitting.play(["ears flat", "yield"])
+  printed = play(edit sitting, ["ears flat", "yield"])
   expect printed.starts_with("(You didn't show her that last pose.)")
   expect not printed.contains("BLUFF")
 }
 
 test "each day begins with a relaxed pose" {
   var sitting = Session(Game(1))
-  expect sitting.play(["ears flat", "show", "push", "tail low"])
+  expect play(edit sitting, ["ears flat", "show", "push", "tail low"])
     .starts_with("You: ears relaxed, tail low, eyes relaxed")
 }
 
 test "showing twice doesn't accept her offer, but a fresh blink does" {
   var sitting = Session(Game(1))
-  expect sitting.play(["blink", "show", "yield", "yield", "blink", "show"])
+  expect play(edit sitting, ["blink", "show", "yield", "yield", "blink", "show"])
     .contains("We lay before you")
   var undecided = copy sitting
-  _ = undecided.play(["show"])
+  _ = play(edit undecided, ["show"])
   expect undecided.game.treaties.is_empty()
-  expect sitting.play(["blink", "show"]).contains("SIGNED: the Peace of the Bowl. She goes first.")
+  expect play(edit sitting, ["blink", "show"])
+    .contains("SIGNED: the Peace of the Bowl. She goes first.")
 }
 
 test "she says why she declines" {
   var sitting = Session(Game(1))
-  expect sitting.play(["tail up", "show"]).contains("She declines: she doesn't yet trust your slow")
+  expect play(edit sitting, ["tail up", "show"])
+    .contains("She declines: she doesn't yet trust your slow")
 
   // This waits out the second day, when the basket hides a proposal.
-  _ = sitting.play(["push", "yield"])
-  expect sitting.read(["up", "show"]).contains("It's at 66%, and has to be above 66%.")
+  _ = play(edit sitting, ["push", "yield"])
+  expect play(edit sitting, ["up", "show"]).contains("It's at 66%, and has to be above 66%.")
 }
 
 test "the ledger shows a bluff" {
   var sitting = Session(Game(1))
-  expect sitting.play(["ears flat", "show", "hold", "status"])
-    .contains("  ears flat      I'll push        0      1    50%")
+  _ = play(edit sitting, ["ears flat", "show", "hold"])
+  expect sitting.respond("status").has("  ears flat      I'll push        0      1    50%")
 }
 
 test "the ledger's last row is the player's word" {
   var sitting = Session(Game(1))
-  expect sitting.play(["ears flat", "tail wrapped", "blink", "show", "hold", "status"])
+  _ = play(edit sitting, ["ears flat", "tail wrapped", "blink", "show", "hold"])
+  expect sitting.respond("status")
+    .join("\n")
     .contains("  your word      all of these     2      1    60%\nTreaties:")
 }
 
 test "asking changes nothing" {
   var sitting = Session(Game(1))
-  _ = sitting.play(["ears flat", "show"])
+  _ = play(edit sitting, ["ears flat", "show"])
   before = sitting
-  expect not sitting.play([each("look", "status", "help", "tail", "ears up", "paw", "meow")])
+  expect not play(edit sitting, [each("look", "status", "help", "tail", "ears up", "paw", "meow")])
     .is_empty()
   expect sitting == before
-}
-
-// What the last of these lines prints, as one line.
-fn Session.read(edit self, lines: [Str]) -> Text {
-  unwrapped(@play(lines).lines().map(line => Text(line)))
 }
 
 test "the subtitle on the screen knows the matter and the cover" {
@@ -86,24 +79,29 @@ test "the subtitle on the screen knows the matter and the cover" {
   expected =
     `You: ears aside, tail lashing, eyes relaxed "After you. I have lately come to find the `
       + `cold bracing. (Off the record, behind the laundry basket: I am measuring the distance.)"`
-  expect sitting.read(["ears aside", "tail lashing"]) == expected
-  expect sitting.read(["look"]).ends_with(expected)
+  expect play(edit sitting, ["ears aside", "tail lashing"]) == expected
+  expect play(edit sitting, ["look"]).ends_with(expected)
 }
 
 test "a blink is subtitled as assent while a draft is on the table, and as goodwill once it lapses" {
   var sitting = Setup {}.sitting()
-  expect sitting.read(["tail up", "show", "blink"])
+  expect play(edit sitting, ["tail up", "show", "blink"])
     .ends_with(`"I hereby assent that we shall take turns."`)
-  expect sitting.read(["relax", "show", "blink"]).ends_with(`"I mean you no harm."`)
+  expect play(edit sitting, ["relax", "show", "blink"]).ends_with(`"I mean you no harm."`)
 }
 
 test "the player never signs anything but what the subtitle assented to" {
   var opened = Setup { cover: each(Cover.all) }.sitting()
-  _ = opened.play([each("aside", "forward", "flat"), each("up", "blink", "low"), "show", "relax"])
+  _ = play(edit opened, [
+    each("aside", "forward", "flat"),
+    each("up", "blink", "low"),
+    "show",
+    "relax",
+  ])
   for pose in all_poses() {
     var sitting = copy opened
-    said = sitting.read(pose.gestures().map(gesture => gesture.name))
-    _ = sitting.play(["show"])
+    said = play(edit sitting, lines_for(pose))
+    _ = play(edit sitting, ["show"])
     terms = sitting.game.terms_on(:radiator)
     expect said.contains("I hereby assent that you shall go first.") == (terms == :she_first)
     expect said.contains("I hereby assent that we shall take turns.") == (terms == :turns)
@@ -113,18 +111,18 @@ test "the player never signs anything but what the subtitle assented to" {
 
 test "her subtitle on the screen knows the matter, her mood and the cover" {
   var in_view = Setup {}.sitting(), covered = Setup { cover: :basket }.sitting()
-  expect in_view.read(["flat", "show"]).contains(
+  expect play(edit in_view, ["flat", "show"]).contains(
     `The Duchess: ears aside, tail low, eyes relaxed "Go by, if you must, but do it quietly. `
       + `The radiator has been overrated since the autumn."`
   )
-  expect covered.read(["flat", "show"]).contains(
+  expect play(edit covered, ["flat", "show"]).contains(
     `The Duchess: ears aside, tail hidden, eyes relaxed "Go by, if you must, but do it quietly."`
   )
 }
 
 test "her assent at a signing is to that day's treaty, and not the next day's" {
   var sitting = Setup {}.sitting()
-  expect sitting.read(["up", "blink", "show"]).contains(
+  expect play(edit sitting, ["up", "blink", "show"]).contains(
     `"We assent to the Radiator Accord. That was a blink, and not the beginning of a nap." `
       + "SIGNED: the Radiator Accord. You take turns."
   )
@@ -144,11 +142,11 @@ test "a player who does as each morning says breaks no treaty, and goes first wh
     before = copy sitting.game
     morning = printed.cut_text("=== Day {before.day}: the {before.matter().name} ===").1 else ""
     expect morning.contains("Under {before.matter().treaty},")
-    expect advice(sitting.read(["look"])) == advice(morning)
+    expect advice(play(edit sitting, ["look"])) == advice(morning)
     is_yours = morning.contains("you go first today")
     is_hers = morning.contains("she goes first today")
     expect is_yours != is_hers
-    printed = sitting.read([advice(morning) else panic("no advice in: {morning}")])
+    printed = play(edit sitting, [advice(morning) else panic("no advice in: {morning}")])
     expect treaties.all(((matter, terms)) => sitting.game.terms_on(matter) == terms)
     expect (sitting.game.score.you > before.score.you) == is_yours
     expect (sitting.game.score.her > before.score.her) == is_hers
@@ -168,36 +166,37 @@ test "the terms that are announced are the terms that are signed" {
   )
   var sitting = Setup {}.sitting()
   offer = "On the table: {words} To sign, `blink` and `show`."
-  expect sitting.read([ears, "up", "show"]).ends_with(offer)
+  expect play(edit sitting, [ears, "up", "show"]).ends_with(offer)
   expect unwrapped(Session(sitting.game).welcome()).ends_with(offer)
-  expect sitting.read(["blink", "show"]).contains("SIGNED: the Radiator Accord. {words}")
+  expect play(edit sitting, ["blink", "show"]).contains("SIGNED: the Radiator Accord. {words}")
   expect sitting.game.terms_on(:radiator) == terms
-  expect sitting.read(["status"])
+  expect play(edit sitting, ["status"])
     .contains("hallway:  No treaty. radiator: {words} bowl:     No treaty.")
 }
 
 test "a blink and a raised tail last for one showing, seen or not, and other gestures stay" {
   var fleeting = Setup { cover: each(:basket, :glare) }.sitting(), lasting = Setup {}.sitting()
-  expect fleeting.read(["flat", "up", "blink", "show", "look"])
+  expect play(edit fleeting, ["flat", "up", "blink", "show", "look"])
     .contains("You: ears flat, tail relaxed, eyes relaxed")
-  expect lasting.read(["flat", "low", "away", "show", "look"])
+  expect play(edit lasting, ["flat", "low", "away", "show", "look"])
     .contains("You: ears flat, tail low, eyes away")
 }
 
 test "a refused demand doesn't get in the way of accepting her counteroffer" {
   var sitting = Session(Game(1))
-  expect sitting.read(["blink", "show", "yield", "yield", "flat", "up", "show"])
+  expect play(edit sitting, ["blink", "show", "yield", "yield", "flat", "up", "show"])
     .ends_with("On the table: She goes first. To sign, `blink` and `show`.")
-  expect sitting.read(["blink", "show"]).contains("SIGNED: the Peace of the Bowl. She goes first.")
+  expect play(edit sitting, ["blink", "show"])
+    .contains("SIGNED: the Peace of the Bowl. She goes first.")
 }
 
 test "nothing that follows a showing depends on a hidden part" {
   hidden = each(Gesture.all)
   cover = Cover.all.first_where(cover => cover.hides == hidden.part) else panic("each has a cover")
   var plain = Setup { cover }.sitting()
-  _ = plain.play([each("aside", "flat"), each("up", "lashing"), each("blink", "away")])
+  _ = play(edit plain, [each("aside", "flat"), each("up", "lashing"), each("blink", "away")])
   var sly = copy plain
-  _ = sly.play([hidden.name])
+  _ = play(edit sly, [hidden.name])
   for line in ["show", each("yield", "hold", "push"), "status"] {
     expect sly.respond(line) == plain.respond(line)
   }
@@ -205,15 +204,15 @@ test "nothing that follows a showing depends on a hidden part" {
 
 test "relaxing one part leaves the others" {
   var sitting = Setup {}.sitting()
-  expect sitting.read(["flat", "low", "away", "relax tail"])
+  expect play(edit sitting, ["flat", "low", "away", "relax tail"])
     .starts_with("You: ears flat, tail relaxed, eyes away")
 }
 
 test "the paw is lowered by relaxing it or by a showing, and not by relaxing another part" {
   var sitting = Setup { cover: each(Cover.all) }.sitting()
-  expect sitting.read(["flat", "paw bowl", "relax tail"])
+  expect play(edit sitting, ["flat", "paw bowl", "relax tail"])
     .starts_with("You: ears flat, tail relaxed, eyes relaxed, paw at the bowl")
-  expect not sitting.read([each("relax paw", "paw relaxed", "relax", "show"), "look"])
+  expect not play(edit sitting, [each("relax paw", "paw relaxed", "relax", "show"), "look"])
     .contains("paw")
 }
 
@@ -230,21 +229,21 @@ test "the paw's choices are listed for the word alone, or with one that's unknow
 
 test "the warning of an unshown pose comes exactly when she hasn't seen what's visible" {
   var shown = Setup { cover: :basket }.sitting()
-  _ = shown.play(["flat", "show"])
+  _ = play(edit shown, ["flat", "show"])
   var changed = copy shown
-  expect not shown.read(["lashing", "yield"]).contains("You didn't show her")
-  expect changed.read(["aside", "yield"]).contains("You didn't show her")
+  expect not play(edit shown, ["lashing", "yield"]).contains("You didn't show her")
+  expect play(edit changed, ["aside", "yield"]).contains("You didn't show her")
 }
 
 test "the player is warned of a fresh blink that she hasn't seen" {
   var sitting = Setup {}.sitting()
-  expect sitting.read(["blink", "show", "blink"]).contains("I hereby assent")
-  expect sitting.read(["yield"]).starts_with("(You didn't show her that last pose.)")
+  expect play(edit sitting, ["blink", "show", "blink"]).contains("I hereby assent")
+  expect play(edit sitting, ["yield"]).starts_with("(You didn't show her that last pose.)")
 }
 
 test "the player is warned of a threat that she hasn't seen withdrawn" {
   var sitting = Setup {}.sitting()
-  expect sitting.read(["flat", "show", "relax", "hold"])
+  expect play(edit sitting, ["flat", "show", "relax", "hold"])
     .starts_with("(You didn't show her that last pose.)")
 }
 
@@ -265,11 +264,11 @@ test "acting warns exactly when a visible part has changed since the last move" 
 
 test "a signing is told as one, and judges no signal" {
   var sitting = Setup {}.sitting()
-  expect sitting.read(["flat", "up", "blink", "show"]).contains(
+  expect play(edit sitting, ["flat", "up", "blink", "show"]).contains(
     "Noses are touched. She feels that she has been generous enough for now. "
       + "Goodwill 7/10 (-3), respect 10/10  === Day 3"
   )
-  expect sitting.read(["status"]).contains("Goodwill 7/10, respect 10/10.")
+  expect play(edit sitting, ["status"]).contains("Goodwill 7/10, respect 10/10.")
 }
 
 // A hidden part isn't saved, since the game mustn't depend on it.
@@ -314,7 +313,7 @@ test "her trust in a signal falls just when the player has done what the help sa
   conduct = each(Conduct.all)
   var sitting = Setup { treaties }.sitting()
   before = copy sitting.game.memory
-  is_breach = sitting.play([shown.name, "show", conduct.name]).contains("the treaty is void")
+  is_breach = play(edit sitting, [shown.name, "show", conduct.name]).contains("the treaty is void")
   for gesture in Gesture.all {
     was_given = gesture == shown or (gesture == :blink and is_breach)  // It sealed the treaty.
     expect sitting.game.memory.trust(gesture).is_below(before.trust(gesture))
@@ -331,14 +330,12 @@ fn offer_of(bargain: Bargain, today: Matter) -> List<Text> {
   }
 }
 
-fn Session.type_all(edit self, lines: [Text]) -> Text { @read(lines.map(line => line[..])) }
-
 test "a new bargain ends the old one, and the evening names only a matter that's left out" {
   earlier = each(all_bargains())
   later = each(all_bargains())
   errand = each(Errand.all.filter(errand => later.traded_for(errand.matter) is not none))
   var sitting = Setup { errand, bargain: earlier }.sitting()
-  told = sitting.type_all(offer_of(later, errand.matter) + ["blink", "show"])
+  told = play(edit sitting, offer_of(later, errand.matter) + ["blink", "show"])
   if later.yours == earlier.yours or later.hers == earlier.hers {
     expect told.contains("She declines: a bargain has to give each of you something new.")
     expect sitting.game.bargain == earlier
@@ -357,7 +354,7 @@ test "a new bargain ends the old one, and the evening names only a matter that's
 
 test "a bargain is signed just when the subtitle assented to it, and then nothing else is" {
   var opened = Setup { cover: each(Cover.all) }.sitting()
-  _ = opened.play([
+  _ = play(edit opened, [
     each("aside", "forward", "flat"),
     "up",
     each("paw bowl", "relax paw"),
@@ -366,9 +363,8 @@ test "a bargain is signed just when the subtitle assented to it, and then nothin
   ])
   for pose in all_poses_and_paws().filter(pose => pose.eyes == :blink) {
     var sitting = copy opened
-    lines = pose.gestures().map(gesture => Text(gesture.name))
-    said = sitting.type_all(lines + ["paw {pose.paw?.name else "relaxed"}"])
-    _ = sitting.play(["show"])
+    said = play(edit sitting, lines_for(pose))
+    _ = play(edit sitting, ["show"])
     for bargain in all_bargains() {
       words = "the {bargain.yours.name} shall be mine, and the {bargain.hers.name} yours"
       expect said.contains("I hereby assent that {words}.") == (sitting.game.bargain == bargain)
@@ -381,26 +377,27 @@ test "a bargain is signed just when the subtitle assented to it, and then nothin
 
 test "a bargain's draft lapses unless the very next pose assents" {
   var sitting = Setup {}.sitting()
-  expect sitting.read(["flat", "up", "paw bowl", "show"]).contains("On the table: The radiator")
-  _ = sitting.play([each("show", "hold"), "blink", "show"])
+  expect play(edit sitting, ["flat", "up", "paw bowl", "show"])
+    .contains("On the table: The radiator")
+  _ = play(edit sitting, [each("show", "hold"), "blink", "show"])
   expect sitting.game.treaties.is_empty()
 }
 
 test "the player is told just when a showing takes a bargain off the table, and signs nothing" {
   var opened = Setup { cover: each(Cover.all) }.sitting()
-  _ = opened.play([each("aside", "forward", "flat"), "up", "paw bowl", "show"])
+  _ = play(edit opened, [each("aside", "forward", "flat"), "up", "paw bowl", "show"])
   had_bargain = opened.game.talks.draft is some(:bargain(_))
   news = "The Grand Bargain is off the table."
   for pose in all_poses_and_paws() {
-    var sitting = Session { ..opened, pose }
-    told = sitting.read(["show"])
+    var sitting = copy opened
+    told = play(edit sitting, ["relax"] + lines_for(pose) + ["show"])
     is_dropped = had_bargain
       and sitting.game.bargain is none
       and sitting.game.talks.draft is not some(:bargain(_))
     expect told.count(news) == if is_dropped { 1 } else { 0 }
   }
 
-  expect not opened.read([each("yield", "hold", "push")]).contains(news)
+  expect not play(edit opened, [each("yield", "hold", "push")]).contains(news)
 }
 
 test "a signing's evening names just the pages that changed, whatever is in her ledger" (
@@ -418,7 +415,7 @@ test "a signing's evening names just the pages that changed, whatever is in her 
   ledger = others + [blink]
   var sitting = Setup { day: 2000, ledger, treaties: treaties_on(settled, :she_first) }.sitting()
   before = copy sitting.game.memory
-  told = sitting.read(["up", "blink", "show"])
+  told = play(edit sitting, ["up", "blink", "show"])
   after = sitting.game.memory
   changed = Gesture.all.filter(gesture => after.record(gesture) != before.record(gesture))
   names = changed.map(gesture => gesture.label()).join(", ")
@@ -438,6 +435,6 @@ test "near two thirds, the ledger shows more than 66% just when she finds it eno
   var sitting = Setup { day: 300, ledger: [page(:blink, kept, bluffs)] }.sitting()
   rows = sitting.respond("status").filter(row => row.contains("blink") or row.contains("your word"))
   figures = rows.filter_map(row => row.last_bytes(3).trim_suffix("%").to_int())
-  is_signed = sitting.read(["flat", "up", "paw bowl", "blink", "show"]).contains("SIGNED")
+  is_signed = play(edit sitting, ["flat", "up", "paw bowl", "blink", "show"]).contains("SIGNED")
   expect figures.map(figure => figure > 66) == [is_signed, is_signed]
 }
