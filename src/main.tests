@@ -5,7 +5,17 @@ import server/scenarios {
   write_file,
 }
 
-fn with_game(scene: fn()) { scenarios.run(main, autostart: false, scene) }
+// Runs the scene on a simulated machine, where `run_command` starts the real main.
+pub fn with_program(scene: fn()) { scenarios.run(main, autostart: false, scene) }
+
+const transcripts = embed "../test/transcripts/"
+
+// A run that prints just what's in this file of test/transcripts, and succeeds.
+pub fn transcript(name: Str) -> CommandResult {
+  (_, printed) = transcripts.first_where(((file, _)) => file == "{name}.txt")
+    else panic("there's no transcript {name}")
+  CommandResult { stdout: printed.utf8_lossy() }
+}
 
 // A new game's file, with these parts put in.
 fn saved_with(changes: Str) -> Text {
@@ -18,22 +28,20 @@ fn saved_with(changes: Str) -> Text {
   "\{{parts.map((name, value) => "\"{name}\":{value}").join(",")}}"
 }
 
-const first_day: [u8] = embed "../test/first-day.txt"
-
 test "a day is played from the first gesture to the verdict, until the player quits"
     with scenarios {
-  with_game(() => {
+  with_program(() => {
     played = run_command("--seed 1", input: "ears flat\n\nblink\nshow\nhold\nquit\ntail up\n")
-    expect played == CommandResult { stdout: first_day.utf8_lossy() }
+    expect played == transcript("first-day")
   })
 }
 
 test "a seed has to be a number" with scenarios {
-  with_game(() => { expect run_command("--seed tuna").exit_code == 2 })
+  with_program(() => { expect run_command("--seed tuna").exit_code == 2 })
 }
 
 test "a line that isn't text is refused like any other nonsense" with scenarios {
-  with_game(() => {
+  with_program(() => {
     played = run_command("", input: [0xff, 0x1b, '\n'])
     expect played.exit_code == 0
     expect played.stdout.contains("No cat has ever done that.")
@@ -43,7 +51,7 @@ test "a line that isn't text is refused like any other nonsense" with scenarios 
 test "a game that's saved after every move ends up the same as one played at a sitting"
     with scenarios {
   moves = ["flat\nshow\n", "yield\n", "blink\nshow\n", "yield\n", "blink\nshow\n", "blink\nshow\n"]
-  with_game(() => {
+  with_program(() => {
     _ = run_command("whole --seed 1", input: moves.join(""))
     for move in moves {
       expect run_command("pieces --seed 1", input: move).exit_code == 0
@@ -59,7 +67,7 @@ test "every move is saved, even one that only lets a draft lapse" with scenarios
   played = lines[..each(1..=lines.size)]
   var sitting = Session(Game(1))
   for line in played { _ = sitting.respond(line) }
-  with_game(() => {
+  with_program(() => {
     _ = run_command("cats --seed 1", input: played.join("\n"))
     expect json.decode_saved<Game>(read_file("cats") else "") == sitting.game
   })
@@ -67,7 +75,7 @@ test "every move is saved, even one that only lets a draft lapse" with scenarios
 
 test "a saved game keeps its own seed" with scenarios {
   week = "yield\n".repeat(7)
-  with_game(() => {
+  with_program(() => {
     for name in ["same", "other"] { _ = run_command("{name} --seed 1") }
     played = run_command("same --seed 1", input: week)
     expect run_command("other --seed 2", input: week) == played
@@ -76,7 +84,7 @@ test "a saved game keeps its own seed" with scenarios {
 }
 
 test "a game that was saved with a treaty broken by holding is still read" with scenarios {
-  with_game(() => {
+  with_program(() => {
     write_file(
       "cats",
       saved_with(`{"day":9,"memory":{"records":[["blink",{"kept":1,"bluffs":[0,1,0]}]]}}`),
@@ -87,7 +95,7 @@ test "a game that was saved with a treaty broken by holding is still read" with 
 }
 
 test "a file that changes during play is left alone, and the move isn't told" with scenarios {
-  with_game(() => {
+  with_program(() => {
     sitting = start_command("cats --seed 1")
     expect becomes_true(5s, () => sitting.stdout().contains("Day 1"))
     welcome = sitting.stdout()
@@ -100,7 +108,7 @@ test "a file that changes during play is left alone, and the move isn't told" wi
 }
 
 test "quitting doesn't make her forget a signal" with scenarios {
-  with_game(() => {
+  with_program(() => {
     _ = run_command("cats", input: "flat\nshow\nquit\n")
     resumed = run_command("cats", input: "yield\n").stdout
     expect resumed.contains("Today she has already seen: ears flat.")
@@ -109,7 +117,7 @@ test "quitting doesn't make her forget a signal" with scenarios {
 }
 
 test "a gesture that was shown is still there in the next sitting" with scenarios {
-  with_game(() => {
+  with_program(() => {
     _ = run_command("cats --seed 1", input: "flat\nshow\nquit\n")
     expect run_command("cats").stdout.contains("You: ears flat, tail relaxed, eyes relaxed")
     resumed = run_command("cats", input: "lashing\nshow\n").stdout
@@ -140,7 +148,7 @@ test "a file that isn't a saved game is refused, and left alone" with scenarios 
     ),
   )
 
-  with_game(() => {
+  with_program(() => {
     write_file("cats", contents)
     expect run_command("cats", input: "push\n") == CommandResult {
       exit_code: 1,
@@ -153,7 +161,7 @@ test "a file that isn't a saved game is refused, and left alone" with scenarios 
 
 test "of two sittings that move at once in one file, one is saved and the other is told"
     with scenarios {
-  with_game(() => {
+  with_program(() => {
     _ = run_command("cats --seed 1")
     sittings = [start_command("cats"), start_command("cats")]
     expect becomes_true(5s, () => sittings.all(sitting => sitting.stdout().contains("Day 1")))
@@ -167,7 +175,7 @@ test "of two sittings that move at once in one file, one is saved and the other 
 }
 
 test "whatever fails, a move is saved whole or not at all" with scenarios {
-  with_game(() => {
+  with_program(() => {
     _ = run_command("cats --seed 1")
     check_all_or_nothing("cats", input: "flat\nshow\n")
   })
@@ -197,20 +205,14 @@ fn saved_doormat() -> Text {
   ])
 }
 
-const doormat_keeps_treaties: [u8] = embed "../test/doormat-keeps-treaties.txt"
-const doormat_wins_turns: [u8] = embed "../test/doormat-wins-turns.txt"
-
 test "the Doormat wins respect by keeping the treaties, and then a treaty of turns" with scenarios {
-  with_game(() => {
+  with_program(() => {
     write_file("cats", saved_doormat())
-    expect run_command("cats", input: "yield\n".repeat(5))
-      == CommandResult { stdout: doormat_keeps_treaties.utf8_lossy() }
+    expect run_command("cats", input: "yield\n".repeat(5)) == transcript("doormat-keeps-treaties")
     expect run_command("cats", input: "yield\ntail up\nslow blink\nshow\n")
-      == CommandResult { stdout: doormat_wins_turns.utf8_lossy() }
+      == transcript("doormat-wins-turns")
   })
 }
-
-const both_keep_treaties: [u8] = embed "../test/both-keep-treaties.txt"
 
 test "keeping a treaty wins respect on her turn, and not on the player's" with scenarios {
   saved = saved_at_peace(5, 2, [
@@ -219,32 +221,27 @@ test "keeping a treaty wins respect on her turn, and not on the player's" with s
     ("bowl", "you_first", "you"),
   ])
 
-  with_game(() => {
+  with_program(() => {
     write_file("cats", saved)
-    expect run_command("cats", input: "hold\nyield\nhold\n")
-      == CommandResult { stdout: both_keep_treaties.utf8_lossy() }
+    expect run_command("cats", input: "hold\nyield\nhold\n") == transcript("both-keep-treaties")
   })
 }
 
-const breach_by_holding: [u8] = embed "../test/breach-by-holding.txt"
-const breach_by_pushing: [u8] = embed "../test/breach-by-pushing.txt"
-
 test "any breach proves the blink false, but only a push proves a raised tail false"
     with scenarios {
-  (conduct, told) = each(("hold", breach_by_holding), ("push", breach_by_pushing))
-  with_game(() => {
+  (conduct, name) = each(("hold", "breach-by-holding"), ("push", "breach-by-pushing"))
+  with_program(() => {
     write_file("cats", saved_doormat())
-    expect run_command("cats", input: "tail up\nshow\n{conduct}\n")
-      == CommandResult { stdout: told.utf8_lossy() }
+    expect run_command("cats", input: "tail up\nshow\n{conduct}\n") == transcript(name)
   })
 }
 
 // An earlier version saved this in the middle of a day. It had judged a raised tail false after a
 // hold, which play can no longer do.
-const tail_false_without_a_push: [u8] = embed "../test/tail-false-without-a-push.json"
+const tail_false_without_a_push: [u8] = embed "../test/saves/tail-false-without-a-push.json"
 
 test "an older game goes on from where it was, with the same ledger" with scenarios {
-  with_game(() => {
+  with_program(() => {
     write_file("cats", tail_false_without_a_push)
     resumed = run_command("cats", input: "status\ntail up\nshow\nhold\n").stdout
     expect resumed.contains("=== Day 13: the hallway ===")
@@ -255,19 +252,12 @@ test "an older game goes on from where it was, with the same ledger" with scenar
   })
 }
 
-const both_hold: [u8] = embed "../test/both-hold.txt"
-const she_pushes_through: [u8] = embed "../test/she-pushes-through.txt"
-
 test "holding wins 1 respect if she holds too, and loses 1 if she pushes through" with scenarios {
-  with_game(() => {
-    expect run_command("--seed 3", input: "hold\nhold\n")
-      == CommandResult { stdout: both_hold.utf8_lossy() }
-    expect run_command("--seed 7", input: "hold\nhold\nhold\n")
-      == CommandResult { stdout: she_pushes_through.utf8_lossy() }
+  with_program(() => {
+    expect run_command("--seed 3", input: "hold\nhold\n") == transcript("both-hold")
+    expect run_command("--seed 7", input: "hold\nhold\nhold\n") == transcript("she-pushes-through")
   })
 }
-
-const great_power: [u8] = embed "../test/great-power.txt"
 
 test "high respect stays as it is, and precedence on one matter makes a Great Power"
     with scenarios {
@@ -277,10 +267,10 @@ test "high respect stays as it is, and precedence on one matter makes a Great Po
     ("bowl", "turns", "her"),
   ])
 
-  with_game(() => {
+  with_program(() => {
     write_file("cats", saved)
     expect run_command("cats", input: "yield\nyield\nears flat\ntail up\nslow blink\nshow\n")
-      == CommandResult { stdout: great_power.utf8_lossy() }
+      == transcript("great-power")
   })
 }
 
@@ -291,8 +281,6 @@ fn resume(parts: Str, input: Str) -> CommandResult {
   run_command("cats", input: input)
 }
 
-const sun_cat: [u8] = embed "../test/sun-cat.txt"
-
 test "the Sun Cat isn't invited to improve the terms" with scenarios {
   parts = """
     "seed":6,"day":24,"today":\{"errand":"breakfast","mood":"gracious","cover":"nothing"},
@@ -300,13 +288,10 @@ test "the Sun Cat isn't invited to improve the terms" with scenarios {
     "treaties":[["hallway",\{"terms":"you_first","entitled":"you"}],
       ["radiator",\{"terms":"you_first","entitled":"you"}]]
     """
-  with_game(() => {
-    expect resume(parts, "ears flat\ntail up\nslow blink\nshow\n")
-      == CommandResult { stdout: sun_cat.utf8_lossy() }
+  with_program(() => {
+    expect resume(parts, "ears flat\ntail up\nslow blink\nshow\n") == transcript("sun-cat")
   })
 }
-
-const idle_paw: [u8] = embed "../test/idle-paw.txt"
 
 test "a paw merely draws attention when it's alone, under the coat or at today's matter"
     with scenarios {
@@ -317,25 +302,17 @@ test "a paw merely draws attention when it's alone, under the coat or at today's
   input = "paw bowl\nshow\npaw radiator\nrelax paw\n"
     + "ears flat\ntail up\npaw bowl\nslow blink\nshow\n"
     + "ears flat\ntail up\npaw bowl\nyield\n"
-  with_game(() => {
-    expect resume(parts, input) == CommandResult { stdout: idle_paw.utf8_lossy() }
-  })
+  with_program(() => { expect resume(parts, input) == transcript("idle-paw") })
 }
-
-const bargain_drafted: [u8] = embed "../test/bargain-drafted.txt"
-const bargain_signed: [u8] = embed "../test/bargain-signed.txt"
-const bargain_broken: [u8] = embed "../test/bargain-broken.txt"
 
 test "a bargain is drafted at one sitting, signed at the next and broken at a third"
     with scenarios {
   parts = `"seed":14,"day":7,"relations":{"goodwill":3,"respect":4},"score":{"you":2,"her":3}`
-  with_game(() => {
-    expect resume(parts, "ears flat\npaw bowl\ntail up\nshow\n")
-      == CommandResult { stdout: bargain_drafted.utf8_lossy() }
+  with_program(() => {
+    expect resume(parts, "ears flat\npaw bowl\ntail up\nshow\n") == transcript("bargain-drafted")
     expect run_command("cats", input: "slow blink\nshow\nstatus\nyield\n")
-      == CommandResult { stdout: bargain_signed.utf8_lossy() }
-    expect run_command("cats", input: "hold\nstatus\n")
-      == CommandResult { stdout: bargain_broken.utf8_lossy() }
+      == transcript("bargain-signed")
+    expect run_command("cats", input: "hold\nstatus\n") == transcript("bargain-broken")
   })
 }
 
@@ -349,14 +326,12 @@ test "a draft that was saved before there were bargains can still be signed" wit
     "day":7,"relations":\{"goodwill":8,"respect":8},
     "talks":\{"latest":\{"pose":\{"tail":"up"}},"seen":["up"],"draft":"{terms}"}
     """
-  with_game(() => {
+  with_program(() => {
     resumed = resume(parts, "blink\nshow\n").stdout
     expect resumed.contains("Today she has already seen: tail up.\nOn the table: {words}")
     expect resumed.contains("SIGNED: the Hallway Convention. {words}")
   })
 }
-
-const bargain_declined: [u8] = embed "../test/bargain-declined.txt"
 
 test "a blink at a bargain that she declines doesn't sign her counteroffer" with scenarios {
   parts = """
@@ -365,12 +340,10 @@ test "a blink at a bargain that she declines doesn't sign her counteroffer" with
     """
   input = "ears aside\ntail up\npaw hallway\nslow blink\nshow\n"
     + "ears flat\ntail up\npaw hallway\nshow\nslow blink\nshow\n"
-  with_game(() => {
-    expect resume(parts, input) == CommandResult { stdout: bargain_declined.utf8_lossy() }
+  with_program(() => {
+    expect resume(parts, input) == transcript("bargain-declined")
   })
 }
-
-const word_doubted: [u8] = embed "../test/word-doubted.txt"
 
 test "a word at just two thirds gets no bargain, until true signals raise it" with scenarios {
   saved = """
@@ -380,13 +353,11 @@ test "a word at just two thirds gets no bargain, until true signals raise it" wi
     """
   input = "ears aside\ntail up\npaw bowl\nshow\nyield\n"
     + "ears aside\ntail up\npaw bowl\nslow blink\nshow\nhold\n"
-  with_game(() => {
+  with_program(() => {
     write_file("cats", saved_with(saved))
-    expect run_command("cats", input: input) == CommandResult { stdout: word_doubted.utf8_lossy() }
+    expect run_command("cats", input: input) == transcript("word-doubted")
   })
 }
-
-const bargain_replaced: [u8] = embed "../test/bargain-replaced.txt"
 
 test "a bargain replaces two treaties, and a new treaty on one of its matters ends it"
     with scenarios {
@@ -398,13 +369,10 @@ test "a bargain replaces two treaties, and a new treaty on one of its matters en
     """
   input = "ears flat\ntail up\npaw bowl\nshow\ntail up\npaw radiator\nslow blink\nshow\n"
     + "yield\nyield\ntail up\nslow blink\nshow\n"
-  with_game(() => {
-    expect resume(parts, input) == CommandResult { stdout: bargain_replaced.utf8_lossy() }
+  with_program(() => {
+    expect resume(parts, input) == transcript("bargain-replaced")
   })
 }
-
-const amnesty_declared: [u8] = embed "../test/amnesty-declared.txt"
-const amnesty_saved: [u8] = embed "../test/amnesty-saved.txt"
 
 test "the third treaty brings an amnesty, and the next sitting judges a fresh page as new"
     with scenarios {
@@ -418,16 +386,13 @@ test "the third treaty brings an amnesty, and the next sitting judges a fresh pa
       ["bowl",\{"terms":"turns","entitled":"her"}]]}
     """
   input = "ears aside\ntail up\npaw bowl\nshow\nrelax\nstatus\ntail up\nslow blink\nshow\nstatus\n"
-  with_game(() => {
+  with_program(() => {
     write_file("cats", saved_with(saved))
-    expect run_command("cats", input: input)
-      == CommandResult { stdout: amnesty_declared.utf8_lossy() }
+    expect run_command("cats", input: input) == transcript("amnesty-declared")
     expect run_command("cats", input: "status\nears flat\nshow\nyield\n")
-      == CommandResult { stdout: amnesty_saved.utf8_lossy() }
+      == transcript("amnesty-saved")
   })
 }
-
-const amnesty_short_of_peace: [u8] = embed "../test/amnesty-short-of-peace.txt"
 
 test "a signing that leaves a matter unsettled brings no amnesty" with scenarios {
   saved = """
@@ -437,14 +402,12 @@ test "a signing that leaves a matter unsettled brings no amnesty" with scenarios
       ["staring",\{"kept":0,"bluffs":[2,1,0]}]]},
     "treaties":[["bowl",\{"terms":"she_first","entitled":"her"}]]}
     """
-  with_game(() => {
+  with_program(() => {
     write_file("cats", saved_with(saved))
     expect run_command("cats", input: "tail up\nslow blink\nshow\nstatus\n")
-      == CommandResult { stdout: amnesty_short_of_peace.utf8_lossy() }
+      == transcript("amnesty-short-of-peace")
   })
 }
-
-const amnesty_already_at_peace: [u8] = embed "../test/amnesty-already-at-peace.txt"
 
 test "neither opening a game that's at peace nor signing new terms in it brings an amnesty"
     with scenarios {
@@ -457,15 +420,12 @@ test "neither opening a game that's at peace nor signing new terms in it brings 
       ["radiator",\{"terms":"turns","entitled":"her"}],
       ["bowl",\{"terms":"turns","entitled":"her"}]]}
     """
-  with_game(() => {
+  with_program(() => {
     write_file("cats", saved_with(saved))
     expect run_command("cats", input: "status\ntail up\nslow blink\nshow\nstatus\n")
-      == CommandResult { stdout: amnesty_already_at_peace.utf8_lossy() }
+      == transcript("amnesty-already-at-peace")
   })
 }
-
-const amnesty_by_bargain: [u8] = embed "../test/amnesty-by-bargain.txt"
-const amnesty_again: [u8] = embed "../test/amnesty-again.txt"
 
 test "a bargain can bring an amnesty, and a peace that's lost and made again brings another"
     with scenarios {
@@ -482,11 +442,11 @@ test "a bargain can bring an amnesty, and a peace that's lost and made again bri
     """
   later = "eyes staring\nshow\nyield\nyield\ntail up\nslow blink\nshow\n"
     + "yield\nyield\nyield\ntail up\nslow blink\nshow\nstatus\n"
-  with_game(() => {
+  with_program(() => {
     write_file("cats", saved_with(saved))
     expect run_command("cats", input: "ears flat\ntail up\npaw bowl\nslow blink\nshow\nstatus\n")
-      == CommandResult { stdout: amnesty_by_bargain.utf8_lossy() }
-    expect run_command("cats", input: later) == CommandResult { stdout: amnesty_again.utf8_lossy() }
+      == transcript("amnesty-by-bargain")
+    expect run_command("cats", input: later) == transcript("amnesty-again")
   })
 }
 
@@ -500,7 +460,7 @@ test "an amnesty never costs trust, so she will still sign on a blink that was o
     "treaties":[["radiator",\{"terms":"she_first","entitled":"her"}],
       ["bowl",\{"terms":"she_first","entitled":"her"}]]}
     """
-  with_game(() => {
+  with_program(() => {
     write_file("cats", saved_with(saved))
     told = run_command("cats", input: "tail up\nslow blink\nshow\nstatus\n").stdout
     expect told.contains("\nAn amnesty is declared. She starts a fresh page for: tail low.\n")
@@ -512,15 +472,12 @@ test "an amnesty never costs trust, so she will still sign on a blink that was o
   })
 }
 
-const bargain_not_halved: [u8] = embed "../test/bargain-not-halved.txt"
-
 test "a blink with the tail raised again at a bargain doesn't sign her half alone" with scenarios {
   input = "slow blink\nshow\nyield\n".repeat(2)
     + "hold\nhold\nears aside\ntail up\npaw bowl\nshow\n"
     + "tail up\nslow blink\nshow\ntail up\npaw bowl\nslow blink\nshow\n"
-  with_game(() => {
-    expect run_command("--seed 1", input: input)
-      == CommandResult { stdout: bargain_not_halved.utf8_lossy() }
+  with_program(() => {
+    expect run_command("--seed 1", input: input) == transcript("bargain-not-halved")
   })
 }
 
@@ -533,36 +490,27 @@ const ripe_for_a_bargain = """
   "relations":\{"goodwill":6,"respect":5},"treaties":[],"score":\{"you":3,"her":6}}
   """
 
-const bargain_withdrawn: [u8] = embed "../test/bargain-withdrawn.txt"
-const bargain_given_up: [u8] = embed "../test/bargain-given-up.txt"
-
 test "a bargain that leaves the table is announced, and it takes a further blink to sign less"
     with scenarios {
   input = "ears flat\ntail up\npaw bowl\nshow\nrelax\nshow\n"
     + "ears aside\ntail up\npaw radiator\nshow\n"
-  with_game(() => {
+  with_program(() => {
     write_file("cats", ripe_for_a_bargain)
-    expect run_command("cats", input: input)
-      == CommandResult { stdout: bargain_withdrawn.utf8_lossy() }
+    expect run_command("cats", input: input) == transcript("bargain-withdrawn")
     expect run_command("cats", input: "tail up\nslow blink\nshow\nslow blink\nshow\n")
-      == CommandResult { stdout: bargain_given_up.utf8_lossy() }
+      == transcript("bargain-given-up")
   })
 }
-
-const bargain_countered: [u8] = embed "../test/bargain-countered.txt"
 
 test "a proposal in place of a bargain is answered as usual, and its blink is still judged"
     with scenarios {
   input = "ears flat\ntail up\npaw bowl\nshow\ntail up\nslow blink\nshow\n"
     + "tail up\npaw bowl\nshow\nrelax ears\ntail up\nslow blink\nshow\nhold\n"
-  with_game(() => {
+  with_program(() => {
     write_file("cats", ripe_for_a_bargain)
-    expect run_command("cats", input: input)
-      == CommandResult { stdout: bargain_countered.utf8_lossy() }
+    expect run_command("cats", input: input) == transcript("bargain-countered")
   })
 }
-
-const trust_just_enough: [u8] = embed "../test/trust-just-enough.txt"
 
 test "a blink that she has only just come to trust shows as 67%" with scenarios {
   saved = """
@@ -570,43 +518,34 @@ test "a blink that she has only just come to trust shows as 67%" with scenarios 
     "memory":\{"records":[["blink",\{"kept":84,"bluffs":[0,0,21]}]]}}
     """
   offer = "ears aside\ntail up\nslow blink\nshow\n"
-  with_game(() => {
+  with_program(() => {
     write_file("cats", saved_with(saved))
     expect run_command("cats", input: "{offer}yield\nstatus\n{offer}")
-      == CommandResult { stdout: trust_just_enough.utf8_lossy() }
+      == transcript("trust-just-enough")
   })
 }
-
-const questions: [u8] = embed "../test/questions.txt"
 
 test "help, the lists of gestures and nonsense are answered, whatever the case and spacing"
     with scenarios {
   input = "help\ntail\nears up\npaw sofa\nmeow\n\n  EARS \t Flat \r\nlook\nAfter you\nquit\npush\n"
-  with_game(() => {
-    expect run_command("--seed 1", input: input) == CommandResult { stdout: questions.utf8_lossy() }
+  with_program(() => {
+    expect run_command("--seed 1", input: input) == transcript("questions")
   })
 }
-
-const mixed_signals: [u8] = embed "../test/mixed-signals.txt"
 
 test "mixed signals are qualified, and each is judged" with scenarios {
   input = "ears aside\ntail lashing\neyes away\nshow\neyes narrowed\nshow\nhold\n"
-  with_game(() => {
-    expect run_command("--seed 1", input: input)
-      == CommandResult { stdout: mixed_signals.utf8_lossy() }
+  with_program(() => {
+    expect run_command("--seed 1", input: input) == transcript("mixed-signals")
   })
 }
-
-const basket: [u8] = embed "../test/basket.txt"
 
 test "a tail behind the basket neither proposes nor is judged" with scenarios {
   input = "yield\nears aside\ntail lashing\nshow\ntail up\nslow blink\nshow\npush\n"
-  with_game(() => {
-    expect run_command("--seed 1", input: input) == CommandResult { stdout: basket.utf8_lossy() }
+  with_program(() => {
+    expect run_command("--seed 1", input: input) == transcript("basket")
   })
 }
-
-const glare: [u8] = embed "../test/glare.txt"
 
 test "a blink in the glare neither signs nor is judged" with scenarios {
   saved = """
@@ -614,23 +553,18 @@ test "a blink in the glare neither signs nor is judged" with scenarios {
     "memory":\{"records":[["blink",\{"kept":4,"bluffs":[0,0,0]}]]},
     "relations":\{"goodwill":9,"respect":5},"score":\{"you":3,"her":6}}
     """
-  with_game(() => {
+  with_program(() => {
     write_file("cats", saved_with(saved))
-    expect run_command("cats", input: "tail up\nslow blink\nshow\nyield\n")
-      == CommandResult { stdout: glare.utf8_lossy() }
+    expect run_command("cats", input: "tail up\nslow blink\nshow\nyield\n") == transcript("glare")
   })
 }
-
-const scuffle: [u8] = embed "../test/scuffle.txt"
 
 test "a scuffle costs goodwill, wins respect and leaves her prickly" with scenarios {
   input = "push\npush\nears flat\ntail lashing\neyes staring\nshow\npush\n"
-  with_game(() => {
-    expect run_command("--seed 6", input: input) == CommandResult { stdout: scuffle.utf8_lossy() }
+  with_program(() => {
+    expect run_command("--seed 6", input: input) == transcript("scuffle")
   })
 }
-
-const junior_partner: [u8] = embed "../test/junior-partner.txt"
 
 test "her precedence on one matter makes a Junior Partner" with scenarios {
   saved = """
@@ -640,28 +574,27 @@ test "her precedence on one matter makes a Junior Partner" with scenarios {
     "treaties":[["radiator",\{"terms":"she_first","entitled":"her"}],
       ["bowl",\{"terms":"turns","entitled":"her"}]]}
     """
-  with_game(() => {
+  with_program(() => {
     write_file("cats", saved_with(saved))
     expect run_command("cats", input: "slow blink\nshow\nslow blink\nshow\n")
-      == CommandResult { stdout: junior_partner.utf8_lossy() }
+      == transcript("junior-partner")
   })
 }
 
-const old_draft: [u8] = embed "../test/draft-before-bargains.json"
-const old_draft_signed: [u8] = embed "../test/draft-before-bargains.txt"
+const old_draft: [u8] = embed "../test/saves/draft-before-bargains.json"
 
 test "a game from before there were bargains goes on from its pose and its draft" with scenarios {
-  with_game(() => {
+  with_program(() => {
     write_file("cats", old_draft)
     expect run_command("cats", input: "slow blink\nshow\nstatus\n")
-      == CommandResult { stdout: old_draft_signed.utf8_lossy() }
+      == transcript("draft-before-bargains")
   })
 }
 
-const half_a_bargain: [u8] = embed "../test/half-a-bargain.json"
+const half_a_bargain: [u8] = embed "../test/saves/half-a-bargain.json"
 
 test "a file with half a bargain is refused, and stays byte for byte as it was" with scenarios {
-  with_game(() => {
+  with_program(() => {
     write_file("cats", half_a_bargain)
     expect run_command("cats", input: "status\n") == CommandResult {
       exit_code: 1,

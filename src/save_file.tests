@@ -62,7 +62,7 @@ fn full_game() -> Game {
 
 expect full_game().talks.draft is some(:bargain(_))
 
-const earlier_version: [u8] = embed "../test/tail-false-without-a-push.json"
+const earlier_version: [u8] = embed "../test/saves/tail-false-without-a-push.json"
 
 test "a saved game is read if it's whole, and refused if it lacks any piece that's always saved" {
   saved = each(json.encode(Game(1)), json.encode(full_game()), earlier_version.utf8_lossy())
