@@ -4,6 +4,10 @@ import server/scenarios {
   CommandResult, becomes_true, check_all_or_nothing, read_file, run_command, start_command,
   write_file,
 }
+import ./game { Score }
+import ./hallway { Matter }
+import ./helpers { Setup, page, treaties_on }
+import ./memory { Record }
 
 // Runs the scene on a simulated machine, where `run_command` starts the real main.
 pub fn with_program(scene: fn()) { scenarios.run(main, autostart: false, scene) }
@@ -17,10 +21,15 @@ pub fn transcript(name: Str) -> CommandResult {
   CommandResult { stdout: printed.utf8_lossy() }
 }
 
+const new_game: [u8] = embed "../test/saves/new-game.json"
+
+// So a file that's refused is refused for its damage.
+expect Game.from_saved(damaged_by(`{}`)) == Game(1)
+
 // A new game's file, with these parts put in.
-fn saved_with(changes: Str) -> Text {
+fn damaged_by(changes: Str) -> Text {
   var parts = Map<Text, Text>()
-  for source in [json.encode(Game(1)), Text(changes)] {
+  for source in [new_game.utf8_lossy(), Text(changes)] {
     parsed = json.parse(source)
     for part in parsed.root().entries() { parts[part.name] = part.value.json() }
   }
@@ -83,12 +92,11 @@ test "a saved game keeps its own seed" with scenarios {
   })
 }
 
+const treaty_broken_by_holding: [u8] = embed "../test/saves/treaty-broken-by-holding.json"
+
 test "a game that was saved with a treaty broken by holding is still read" with scenarios {
   with_program(() => {
-    write_file(
-      "cats",
-      saved_with(`{"day":9,"memory":{"records":[["blink",{"kept":1,"bluffs":[0,1,0]}]]}}`),
-    )
+    write_file("cats", treaty_broken_by_holding)
     resumed = run_command("cats", input: "blink\nshow\n").stdout
     expect resumed.contains("What she thinks you'll do: yield 38%, hold 38%, push 23%.")
   })
@@ -130,19 +138,19 @@ test "a file that isn't a saved game is refused, and left alone" with scenarios 
     Text(""),
     "Dear diary",
     `{"seed": 42}`,
-    saved_with(`{"whiskers":2}`),
-    saved_with(`{"day":13,"memory":{},"relations":{}}`),
-    saved_with(
+    damaged_by(`{"whiskers":2}`),
+    damaged_by(`{"day":13,"memory":{},"relations":{}}`),
+    damaged_by(
       `{"day":13,"memory":{"records":[["blink",{"kept":4,"bluffs":[0,0,0]}],["flat",{"kept":0}]]}}`
     ),
-    saved_with(`{"day":9223372036854775807}`),
-    saved_with(`{"memory":{"records":[["flat",{"kept":72057594037927936,"bluffs":[0,0,0]}]]}}`),
-    saved_with(`{"talks":{"latest":{"pose":{"ears":"blink"}},"seen":[]}}`),
-    saved_with(`{"score":{"you":1,"her":0}}`),
-    saved_with(`{"day":2,"memory":{"records":[["flat",{"kept":0,"bluffs":[0,0,1]}]]}}`),
-    saved_with(`{"treaties":[["bowl",{"terms":"you_first","entitled":"her"}]]}`),
-    saved_with(`{"bargain":{"yours":"bowl","hers":"bowl"}}`),
-    saved_with(
+    damaged_by(`{"day":9223372036854775807}`),
+    damaged_by(`{"memory":{"records":[["flat",{"kept":72057594037927936,"bluffs":[0,0,0]}]]}}`),
+    damaged_by(`{"talks":{"latest":{"pose":{"ears":"blink"}},"seen":[]}}`),
+    damaged_by(`{"score":{"you":1,"her":0}}`),
+    damaged_by(`{"day":2,"memory":{"records":[["flat",{"kept":0,"bluffs":[0,0,1]}]]}}`),
+    damaged_by(`{"treaties":[["bowl",{"terms":"you_first","entitled":"her"}]]}`),
+    damaged_by(`{"bargain":{"yours":"bowl","hers":"bowl"}}`),
+    damaged_by(
       `{"bargain":{"yours":"bowl","hers":"hallway"},`
         + `"treaties":[["bowl",{"terms":"you_first","entitled":"you"}]]}`
     ),
@@ -181,33 +189,23 @@ test "whatever fails, a move is saved whole or not at all" with scenarios {
   })
 }
 
-// A game on its seventh day, with all three treaties. Each is a matter, its terms and whose turn it
-// is.
-fn saved_at_peace(goodwill: Int, respect: Int, treaties: [(Str, Str, Str)]) -> Text {
-  signed = treaties.map(((matter, terms, entitled)) => {
-    "[\"{matter}\",\{\"terms\":\"{terms}\",\"entitled\":\"{entitled}\"}]"
-  })
-
-  """
-    \{"seed":6,"day":7,"today":\{"errand":"patrol","mood":"gracious","cover":"nothing"},
-    "talks":\{"latest":\{"pose":\{}},"seen":[]},
-    "memory":\{"records":[["blink",\{"kept":3,"bluffs":[0,0,0]}]]},
-    "relations":\{"goodwill":{goodwill},"respect":{respect}},
-    "treaties":[{signed.join(",")}],"score":\{"you":0,"her":3}}
-    """
-}
-
-fn saved_doormat() -> Text {
-  saved_at_peace(0, 0, [
-    ("bowl", "she_first", "her"),
-    ("radiator", "she_first", "her"),
-    ("hallway", "she_first", "her"),
-  ])
+// She goes first in everything, and has neither goodwill nor respect.
+fn doormat() -> Setup {
+  Setup {
+    seed: 6,
+    day: 7,
+    errand: :patrol,
+    mood: :gracious,
+    goodwill: 0,
+    respect: 0,
+    ledger: [page(:blink, kept: 3)],
+    treaties: treaties_on([:bowl, :radiator, :hallway], :she_first),
+  }
 }
 
 test "the Doormat wins respect by keeping the treaties, and then a treaty of turns" with scenarios {
   with_program(() => {
-    write_file("cats", saved_doormat())
+    write_file("cats", doormat().saved())
     expect run_command("cats", input: "yield\n".repeat(5)) == transcript("doormat-keeps-treaties")
     expect run_command("cats", input: "yield\ntail up\nslow blink\nshow\n")
       == transcript("doormat-wins-turns")
@@ -215,14 +213,20 @@ test "the Doormat wins respect by keeping the treaties, and then a treaty of tur
 }
 
 test "keeping a treaty wins respect on her turn, and not on the player's" with scenarios {
-  saved = saved_at_peace(5, 2, [
-    ("hallway", "turns", "you"),
-    ("radiator", "turns", "her"),
-    ("bowl", "you_first", "you"),
-  ])
+  setup = Setup {
+    seed: 6,
+    day: 7,
+    errand: :patrol,
+    mood: :gracious,
+    goodwill: 5,
+    respect: 2,
+    ledger: [page(:blink, kept: 3)],
+    treaties: [(:hallway, :turns), (:radiator, :turns), (:bowl, :you_first)],
+    your_turns: [:hallway],
+  }
 
   with_program(() => {
-    write_file("cats", saved)
+    write_file("cats", setup.saved())
     expect run_command("cats", input: "hold\nyield\nhold\n") == transcript("both-keep-treaties")
   })
 }
@@ -231,7 +235,7 @@ test "any breach proves the blink false, but only a push proves a raised tail fa
     with scenarios {
   (conduct, name) = each(("hold", "breach-by-holding"), ("push", "breach-by-pushing"))
   with_program(() => {
-    write_file("cats", saved_doormat())
+    write_file("cats", doormat().saved())
     expect run_command("cats", input: "tail up\nshow\n{conduct}\n") == transcript(name)
   })
 }
@@ -261,55 +265,81 @@ test "holding wins 1 respect if she holds too, and loses 1 if she pushes through
 
 test "high respect stays as it is, and precedence on one matter makes a Great Power"
     with scenarios {
-  saved = saved_at_peace(9, 8, [
-    ("hallway", "turns", "her"),
-    ("radiator", "turns", "her"),
-    ("bowl", "turns", "her"),
-  ])
+  setup = Setup {
+    seed: 6,
+    day: 7,
+    errand: :patrol,
+    mood: :gracious,
+    goodwill: 9,
+    respect: 8,
+    ledger: [page(:blink, kept: 3)],
+    treaties: treaties_on(Matter.all, :turns),
+  }
 
   with_program(() => {
-    write_file("cats", saved)
+    write_file("cats", setup.saved())
     expect run_command("cats", input: "yield\nyield\nears flat\ntail up\nslow blink\nshow\n")
       == transcript("great-power")
   })
 }
 
-// Plays these lines in a saved game that has the given parts, and three true blinks on record.
-fn resume(parts: Str, input: Str) -> CommandResult {
-  ledger = `"memory":{"records":[["blink",{"kept":3,"bluffs":[0,0,0]}]]}`
-  write_file("cats", saved_with("\{{ledger},{parts}}"))
-  run_command("cats", input: input)
-}
-
 test "the Sun Cat isn't invited to improve the terms" with scenarios {
-  parts = """
-    "seed":6,"day":24,"today":\{"errand":"breakfast","mood":"gracious","cover":"nothing"},
-    "relations":\{"goodwill":9,"respect":8},"score":\{"you":12,"her":6},
-    "treaties":[["hallway",\{"terms":"you_first","entitled":"you"}],
-      ["radiator",\{"terms":"you_first","entitled":"you"}]]
-    """
+  setup = Setup {
+    seed: 6,
+    day: 24,
+    errand: :breakfast,
+    mood: :gracious,
+    goodwill: 9,
+    respect: 8,
+    ledger: [page(:blink, kept: 3)],
+    treaties: [(:hallway, :you_first), (:radiator, :you_first)],
+  }
+
   with_program(() => {
-    expect resume(parts, "ears flat\ntail up\nslow blink\nshow\n") == transcript("sun-cat")
+    write_file("cats", setup.saved())
+    expect run_command("cats", input: "ears flat\ntail up\nslow blink\nshow\n")
+      == transcript("sun-cat")
   })
 }
 
 test "a paw merely draws attention when it's alone, under the coat or at today's matter"
     with scenarios {
-  parts = """
-    "seed":9,"day":8,"today":\{"errand":"nap","mood":"drowsy","cover":"coat"},
-    "relations":\{"goodwill":7,"respect":4},"score":\{"you":2,"her":3}
-    """
+  setup = Setup {
+    seed: 9,
+    day: 8,
+    errand: :nap,
+    cover: :coat,
+    goodwill: 7,
+    respect: 4,
+    ledger: [page(:blink, kept: 3)],
+  }
+
   input = "paw bowl\nshow\npaw radiator\nrelax paw\n"
     + "ears flat\ntail up\npaw bowl\nslow blink\nshow\n"
     + "ears flat\ntail up\npaw bowl\nyield\n"
-  with_program(() => { expect resume(parts, input) == transcript("idle-paw") })
+  with_program(() => {
+    write_file("cats", setup.saved())
+    expect run_command("cats", input: input) == transcript("idle-paw")
+  })
 }
 
 test "a bargain is drafted at one sitting, signed at the next and broken at a third"
     with scenarios {
-  parts = `"seed":14,"day":7,"relations":{"goodwill":3,"respect":4},"score":{"you":2,"her":3}`
+  setup = Setup {
+    seed: 14,
+    day: 7,
+    errand: :patrol,
+    mood: :brisk,
+    goodwill: 3,
+    respect: 4,
+    ledger: [page(:blink, kept: 3)],
+    score: Score { you: 2, her: 3 },
+  }
+
   with_program(() => {
-    expect resume(parts, "ears flat\npaw bowl\ntail up\nshow\n") == transcript("bargain-drafted")
+    write_file("cats", setup.saved())
+    expect run_command("cats", input: "ears flat\npaw bowl\ntail up\nshow\n")
+      == transcript("bargain-drafted")
     expect run_command("cats", input: "slow blink\nshow\nstatus\nyield\n")
       == transcript("bargain-signed")
     expect run_command("cats", input: "hold\nstatus\n") == transcript("bargain-broken")
@@ -322,72 +352,96 @@ test "a draft that was saved before there were bargains can still be signed" wit
     ("turns", "You take turns."),
     ("you_first", "You go first."),
   )
-  parts = """
-    "day":7,"relations":\{"goodwill":8,"respect":8},
-    "talks":\{"latest":\{"pose":\{"tail":"up"}},"seen":["up"],"draft":"{terms}"}
-    """
   with_program(() => {
-    resumed = resume(parts, "blink\nshow\n").stdout
-    expect resumed.contains("Today she has already seen: tail up.\nOn the table: {words}")
+    write_file("cats", old_draft.replace("you_first", terms))
+    resumed = run_command("cats", input: "blink\nshow\n").stdout
+    expect resumed.contains(
+      "Today she has already seen: ears flat, tail up.\nOn the table: {words}"
+    )
     expect resumed.contains("SIGNED: the Hallway Convention. {words}")
   })
 }
 
 test "a blink at a bargain that she declines doesn't sign her counteroffer" with scenarios {
-  parts = """
-    "seed":14,"day":9,"today":\{"errand":"tuna","mood":"prickly","cover":"nothing"},
-    "relations":\{"goodwill":7,"respect":3},"score":\{"you":2,"her":3}
-    """
+  setup = Setup {
+    seed: 14,
+    day: 9,
+    errand: :tuna,
+    mood: :prickly,
+    goodwill: 7,
+    respect: 3,
+    ledger: [page(:blink, kept: 3)],
+  }
+
   input = "ears aside\ntail up\npaw hallway\nslow blink\nshow\n"
     + "ears flat\ntail up\npaw hallway\nshow\nslow blink\nshow\n"
   with_program(() => {
-    expect resume(parts, input) == transcript("bargain-declined")
+    write_file("cats", setup.saved())
+    expect run_command("cats", input: input) == transcript("bargain-declined")
   })
 }
 
 test "a word at just two thirds gets no bargain, until true signals raise it" with scenarios {
-  saved = """
-    \{"seed":17,"day":7,"relations":\{"goodwill":7,"respect":5},"score":\{"you":2,"her":3},
-    "memory":\{"records":[["blink",\{"kept":3,"bluffs":[0,0,0]}],
-      ["low",\{"kept":1,"bluffs":[0,0,0]}],["staring",\{"kept":0,"bluffs":[0,1,0]}]]}}
-    """
+  setup = Setup {
+    seed: 17,
+    day: 7,
+    errand: :patrol,
+    mood: :brisk,
+    goodwill: 7,
+    respect: 5,
+    ledger: [page(:blink, kept: 3), page(:low, kept: 1), page(:staring, kept: 0, bluffs: 1)],
+  }
+
   input = "ears aside\ntail up\npaw bowl\nshow\nyield\n"
     + "ears aside\ntail up\npaw bowl\nslow blink\nshow\nhold\n"
   with_program(() => {
-    write_file("cats", saved_with(saved))
+    write_file("cats", setup.saved())
     expect run_command("cats", input: input) == transcript("word-doubted")
   })
 }
 
 test "a bargain replaces two treaties, and a new treaty on one of its matters ends it"
     with scenarios {
-  parts = """
-    "seed":14,"day":7,"relations":\{"goodwill":8,"respect":4},"score":\{"you":1,"her":4},
-    "treaties":[["hallway",\{"terms":"turns","entitled":"her"}],
-      ["radiator",\{"terms":"turns","entitled":"her"}],
-      ["bowl",\{"terms":"she_first","entitled":"her"}]]
-    """
+  setup = Setup {
+    seed: 14,
+    day: 7,
+    errand: :patrol,
+    mood: :brisk,
+    goodwill: 8,
+    respect: 4,
+    ledger: [page(:blink, kept: 3)],
+    treaties: [(:hallway, :turns), (:radiator, :turns), (:bowl, :she_first)],
+  }
+
   input = "ears flat\ntail up\npaw bowl\nshow\ntail up\npaw radiator\nslow blink\nshow\n"
     + "yield\nyield\ntail up\nslow blink\nshow\n"
   with_program(() => {
-    expect resume(parts, input) == transcript("bargain-replaced")
+    write_file("cats", setup.saved())
+    expect run_command("cats", input: input) == transcript("bargain-replaced")
   })
 }
 
 test "the third treaty brings an amnesty, and the next sitting judges a fresh page as new"
     with scenarios {
-  saved = """
-    \{"seed":6,"day":19,"today":\{"errand":"patrol","mood":"brisk","cover":"nothing"},
-    "relations":\{"goodwill":10,"respect":5},"score":\{"you":4,"her":9},
-    "memory":\{"records":[["lashing",\{"kept":1,"bluffs":[5,1,0]}],
-      ["blink",\{"kept":5,"bluffs":[0,0,0]}],
-      ["flat",\{"kept":0,"bluffs":[6,0,0]}],["low",\{"kept":3,"bluffs":[0,0,0]}]]},
-    "treaties":[["radiator",\{"terms":"turns","entitled":"her"}],
-      ["bowl",\{"terms":"turns","entitled":"her"}]]}
-    """
+  setup = Setup {
+    seed: 6,
+    day: 19,
+    errand: :patrol,
+    mood: :brisk,
+    respect: 5,
+    ledger: [
+      (:lashing, Record { kept: 1, bluffs: [5, 1, 0] }),
+      page(:blink, kept: 5),
+      (:flat, Record { kept: 0, bluffs: [6, 0, 0] }),
+      page(:low, kept: 3),
+    ],
+    treaties: [(:radiator, :turns), (:bowl, :turns)],
+    score: Score { you: 4, her: 9 },
+  }
+
   input = "ears aside\ntail up\npaw bowl\nshow\nrelax\nstatus\ntail up\nslow blink\nshow\nstatus\n"
   with_program(() => {
-    write_file("cats", saved_with(saved))
+    write_file("cats", setup.saved())
     expect run_command("cats", input: input) == transcript("amnesty-declared")
     expect run_command("cats", input: "status\nears flat\nshow\nyield\n")
       == transcript("amnesty-saved")
@@ -395,15 +449,20 @@ test "the third treaty brings an amnesty, and the next sitting judges a fresh pa
 }
 
 test "a signing that leaves a matter unsettled brings no amnesty" with scenarios {
-  saved = """
-    \{"seed":11,"day":13,"today":\{"errand":"patrol","mood":"brisk","cover":"nothing"},
-    "relations":\{"goodwill":8,"respect":4},"score":\{"you":2,"her":6},
-    "memory":\{"records":[["blink",\{"kept":3,"bluffs":[0,0,0]}],
-      ["staring",\{"kept":0,"bluffs":[2,1,0]}]]},
-    "treaties":[["bowl",\{"terms":"she_first","entitled":"her"}]]}
-    """
+  setup = Setup {
+    seed: 11,
+    day: 13,
+    errand: :patrol,
+    mood: :brisk,
+    goodwill: 8,
+    respect: 4,
+    ledger: [page(:blink, kept: 3), (:staring, Record { kept: 0, bluffs: [2, 1, 0] })],
+    treaties: [(:bowl, :she_first)],
+    score: Score { you: 2, her: 6 },
+  }
+
   with_program(() => {
-    write_file("cats", saved_with(saved))
+    write_file("cats", setup.saved())
     expect run_command("cats", input: "tail up\nslow blink\nshow\nstatus\n")
       == transcript("amnesty-short-of-peace")
   })
@@ -411,17 +470,20 @@ test "a signing that leaves a matter unsettled brings no amnesty" with scenarios
 
 test "neither opening a game that's at peace nor signing new terms in it brings an amnesty"
     with scenarios {
-  saved = """
-    \{"seed":6,"day":25,"today":\{"errand":"patrol","mood":"gracious","cover":"nothing"},
-    "relations":\{"goodwill":9,"respect":4},"score":\{"you":5,"her":14},
-    "memory":\{"records":[["blink",\{"kept":8,"bluffs":[0,0,0]}],
-      ["aside",\{"kept":2,"bluffs":[0,3,1]}]]},
-    "treaties":[["hallway",\{"terms":"she_first","entitled":"her"}],
-      ["radiator",\{"terms":"turns","entitled":"her"}],
-      ["bowl",\{"terms":"turns","entitled":"her"}]]}
-    """
+  setup = Setup {
+    seed: 6,
+    day: 25,
+    errand: :patrol,
+    mood: :gracious,
+    goodwill: 9,
+    respect: 4,
+    ledger: [page(:blink, kept: 8), (:aside, Record { kept: 2, bluffs: [0, 3, 1] })],
+    treaties: [(:hallway, :she_first), (:radiator, :turns), (:bowl, :turns)],
+    score: Score { you: 5, her: 14 },
+  }
+
   with_program(() => {
-    write_file("cats", saved_with(saved))
+    write_file("cats", setup.saved())
     expect run_command("cats", input: "status\ntail up\nslow blink\nshow\nstatus\n")
       == transcript("amnesty-already-at-peace")
   })
@@ -429,21 +491,31 @@ test "neither opening a game that's at peace nor signing new terms in it brings 
 
 test "a bargain can bring an amnesty, and a peace that's lost and made again brings another"
     with scenarios {
-  saved = """
-    \{"seed":9,"day":31,"today":\{"errand":"patrol","mood":"brisk","cover":"nothing"},
-    "relations":\{"goodwill":7,"respect":6},"score":\{"you":8,"her":15},
-    "memory":\{"records":[["narrowed",\{"kept":0,"bluffs":[1,0,0]}],
-      ["up",\{"kept":1,"bluffs":[0,0,1]}],
-      ["blink",\{"kept":20,"bluffs":[0,0,0]}],["low",\{"kept":14,"bluffs":[0,0,0]}],
-      ["aside",\{"kept":12,"bluffs":[0,0,0]}],
-      ["flat",\{"kept":2,"bluffs":[1,0,0]}],["wrapped",\{"kept":0,"bluffs":[1,0,1]}],
-      ["forward",\{"kept":3,"bluffs":[1,0,0]}]]},
-    "treaties":[["radiator",\{"terms":"turns","entitled":"her"}]]}
-    """
+  setup = Setup {
+    seed: 9,
+    day: 31,
+    errand: :patrol,
+    mood: :brisk,
+    goodwill: 7,
+    respect: 6,
+    ledger: [
+      (:narrowed, Record { kept: 0, bluffs: [1, 0, 0] }),
+      page(:up, kept: 1, bluffs: 1),
+      page(:blink, kept: 20),
+      page(:low, kept: 14),
+      page(:aside, kept: 12),
+      (:flat, Record { kept: 2, bluffs: [1, 0, 0] }),
+      (:wrapped, Record { kept: 0, bluffs: [1, 0, 1] }),
+      (:forward, Record { kept: 3, bluffs: [1, 0, 0] }),
+    ],
+    treaties: [(:radiator, :turns)],
+    score: Score { you: 8, her: 15 },
+  }
+
   later = "eyes staring\nshow\nyield\nyield\ntail up\nslow blink\nshow\n"
     + "yield\nyield\nyield\ntail up\nslow blink\nshow\nstatus\n"
   with_program(() => {
-    write_file("cats", saved_with(saved))
+    write_file("cats", setup.saved())
     expect run_command("cats", input: "ears flat\ntail up\npaw bowl\nslow blink\nshow\nstatus\n")
       == transcript("amnesty-by-bargain")
     expect run_command("cats", input: later) == transcript("amnesty-again")
@@ -452,16 +524,21 @@ test "a bargain can bring an amnesty, and a peace that's lost and made again bri
 
 test "an amnesty never costs trust, so she will still sign on a blink that was once false"
     with scenarios {
-  saved = """
-    \{"day":25,"today":\{"errand":"patrol","mood":"brisk","cover":"nothing"},
-    "relations":\{"goodwill":10,"respect":5},
-    "memory":\{"records":[["blink",\{"kept":20,"bluffs":[0,0,1]}],
-      ["aside",\{"kept":5,"bluffs":[0,1,0]}],["low",\{"kept":4,"bluffs":[0,1,0]}]]},
-    "treaties":[["radiator",\{"terms":"she_first","entitled":"her"}],
-      ["bowl",\{"terms":"she_first","entitled":"her"}]]}
-    """
+  setup = Setup {
+    day: 25,
+    errand: :patrol,
+    mood: :brisk,
+    respect: 5,
+    ledger: [
+      page(:blink, kept: 20, bluffs: 1),
+      (:aside, Record { kept: 5, bluffs: [0, 1, 0] }),
+      (:low, Record { kept: 4, bluffs: [0, 1, 0] }),
+    ],
+    treaties: [(:radiator, :she_first), (:bowl, :she_first)],
+  }
+
   with_program(() => {
-    write_file("cats", saved_with(saved))
+    write_file("cats", setup.saved())
     told = run_command("cats", input: "tail up\nslow blink\nshow\nstatus\n").stdout
     expect told.contains("\nAn amnesty is declared. She starts a fresh page for: tail low.\n")
     expect told.contains("ears aside     I'll yield       5      1    69%")
@@ -482,20 +559,24 @@ test "a blink with the tail raised again at a bargain doesn't sign her half alon
 }
 
 // A hallway day on which she would sign a bargain, but not the player's precedence.
-const ripe_for_a_bargain = """
-  \{"seed":6,"day":13,"today":\{"errand":"patrol","mood":"brisk","cover":"nothing"},
-  "talks":\{"latest":\{"pose":\{}},"seen":[]},
-  "memory":\{"records":[["blink",\{"kept":4,"bluffs":[0,0,0]}],
-      ["low",\{"kept":3,"bluffs":[0,0,0]}]]},
-  "relations":\{"goodwill":6,"respect":5},"treaties":[],"score":\{"you":3,"her":6}}
-  """
+fn ripe_for_a_bargain() -> Setup {
+  Setup {
+    seed: 6,
+    day: 13,
+    errand: :patrol,
+    mood: :brisk,
+    goodwill: 6,
+    respect: 5,
+    ledger: [page(:blink, kept: 4), page(:low, kept: 3)],
+  }
+}
 
 test "a bargain that leaves the table is announced, and it takes a further blink to sign less"
     with scenarios {
   input = "ears flat\ntail up\npaw bowl\nshow\nrelax\nshow\n"
     + "ears aside\ntail up\npaw radiator\nshow\n"
   with_program(() => {
-    write_file("cats", ripe_for_a_bargain)
+    write_file("cats", ripe_for_a_bargain().saved())
     expect run_command("cats", input: input) == transcript("bargain-withdrawn")
     expect run_command("cats", input: "tail up\nslow blink\nshow\nslow blink\nshow\n")
       == transcript("bargain-given-up")
@@ -507,19 +588,25 @@ test "a proposal in place of a bargain is answered as usual, and its blink is st
   input = "ears flat\ntail up\npaw bowl\nshow\ntail up\nslow blink\nshow\n"
     + "tail up\npaw bowl\nshow\nrelax ears\ntail up\nslow blink\nshow\nhold\n"
   with_program(() => {
-    write_file("cats", ripe_for_a_bargain)
+    write_file("cats", ripe_for_a_bargain().saved())
     expect run_command("cats", input: input) == transcript("bargain-countered")
   })
 }
 
 test "a blink that she has only just come to trust shows as 67%" with scenarios {
-  saved = """
-    \{"seed":11,"day":121,"relations":\{"goodwill":10,"respect":5},"score":\{"you":24,"her":90},
-    "memory":\{"records":[["blink",\{"kept":84,"bluffs":[0,0,21]}]]}}
-    """
+  setup = Setup {
+    seed: 11,
+    day: 121,
+    errand: :patrol,
+    mood: :brisk,
+    respect: 5,
+    ledger: [page(:blink, kept: 84, bluffs: 21)],
+    score: Score { you: 24, her: 90 },
+  }
+
   offer = "ears aside\ntail up\nslow blink\nshow\n"
   with_program(() => {
-    write_file("cats", saved_with(saved))
+    write_file("cats", setup.saved())
     expect run_command("cats", input: "{offer}yield\nstatus\n{offer}")
       == transcript("trust-just-enough")
   })
@@ -548,13 +635,19 @@ test "a tail behind the basket neither proposes nor is judged" with scenarios {
 }
 
 test "a blink in the glare neither signs nor is judged" with scenarios {
-  saved = """
-    \{"seed":6,"day":13,"today":\{"errand":"patrol","mood":"brisk","cover":"glare"},
-    "memory":\{"records":[["blink",\{"kept":4,"bluffs":[0,0,0]}]]},
-    "relations":\{"goodwill":9,"respect":5},"score":\{"you":3,"her":6}}
-    """
+  setup = Setup {
+    seed: 6,
+    day: 13,
+    errand: :patrol,
+    mood: :brisk,
+    cover: :glare,
+    goodwill: 9,
+    respect: 5,
+    ledger: [page(:blink, kept: 4)],
+  }
+
   with_program(() => {
-    write_file("cats", saved_with(saved))
+    write_file("cats", setup.saved())
     expect run_command("cats", input: "tail up\nslow blink\nshow\nyield\n") == transcript("glare")
   })
 }
@@ -567,15 +660,18 @@ test "a scuffle costs goodwill, wins respect and leaves her prickly" with scenar
 }
 
 test "her precedence on one matter makes a Junior Partner" with scenarios {
-  saved = """
-    \{"seed":6,"day":19,"today":\{"errand":"patrol","mood":"drowsy","cover":"nothing"},
-    "memory":\{"records":[["blink",\{"kept":5,"bluffs":[0,0,0]}]]},
-    "relations":\{"goodwill":8,"respect":4},"score":\{"you":4,"her":9},
-    "treaties":[["radiator",\{"terms":"she_first","entitled":"her"}],
-      ["bowl",\{"terms":"turns","entitled":"her"}]]}
-    """
+  setup = Setup {
+    seed: 6,
+    day: 19,
+    errand: :patrol,
+    goodwill: 8,
+    respect: 4,
+    ledger: [page(:blink, kept: 5)],
+    treaties: [(:radiator, :she_first), (:bowl, :turns)],
+  }
+
   with_program(() => {
-    write_file("cats", saved_with(saved))
+    write_file("cats", setup.saved())
     expect run_command("cats", input: "slow blink\nshow\nslow blink\nshow\n")
       == transcript("junior-partner")
   })
