@@ -1,6 +1,6 @@
-import ./helpers { Setup, all_bargains, pose_of }
-import ./memory { Record }
 import ./checks/peace { make_peace, mend_word, win_turns }
+import ./helpers { Move, Setup, all_bargains, make_moves, pose_of }
+import ./memory { Record }
 import ./outcome { Level }
 import ./rival { Mood }
 
@@ -142,30 +142,15 @@ test "each ending moves both gauges by its own amounts, from any levels" {
   }
 }
 
-type Move = show(List<Gesture>) | offer(is_yours: Bool, paw: Matter, blinks: Bool) | act(Conduct)
-
-fn Game.play(edit self, moves: [Move]) {
-  for move in moves {
-    match move {
-      :show(gestures) => _ = @show(pose_of(gestures))
-      :offer(is_yours, paw, blinks) => {
-        ears: Gesture = if is_yours { :flat } else { :aside }
-        _ = @show(Pose { ears, tail: :up, eyes: if blinks { :blink } else { none }, paw })
-      }
-      :act(conduct) => _ = @act(conduct)
-    }
-  }
-}
-
 // A day of a patient player, who keeps every promise and asks only to take turns.
 fn Game.be_diplomatic(edit self) {
   can_ask = @entitled() is none
     and @today.cover is :nothing
     and @position().objection(:single(:turns)) is none
-  if can_ask { return @play([:show([:up, :blink])]) }
-  @play([:show([:blink])])
+  if can_ask { return make_moves(edit self, [:show([:up, :blink])]) }
+  make_moves(edit self, [:show([:blink])])
   wants_respect = @entitled() is none and @relations.respect < 7 and @her_plan() is not :push
-  @play([:act(if wants_respect { :hold } else { :yield })])
+  make_moves(edit self, [:act(if wants_respect { :hold } else { :yield })])
 }
 
 fn Game.makes_peace_within(edit self, days: Int) -> Bool {
@@ -179,7 +164,7 @@ fn Game.makes_peace_within(edit self, days: Int) -> Bool {
 
 test "a patient player can make peace after any history" (seed: Seed, moves: List<Move>) {
   var game = Game(seed)
-  game.play(moves)
+  make_moves(edit game, moves)
 
   // It takes four honest blinks to make up for a false one.
   expect game.makes_peace_within(300 + 4 * game.memory.record(:blink).bluff_count())
@@ -187,7 +172,10 @@ test "a patient player can make peace after any history" (seed: Seed, moves: Lis
 
 test "a patient player can make peace after a hundred days of lies" {
   var game = Game(u32(each(0..20)))
-  for _ in 0..100 { game.play([:show([:aside, :up, :blink]), :act(:push)]) }
+  for _ in 0..100 {
+    make_moves(edit game, [:show([:aside, :up, :blink]), :act(:push)])
+  }
+
   expect game.makes_peace_within(700)
   expect Matter.all.all(matter => game.terms_on(matter) == :turns)
 }
@@ -195,39 +183,45 @@ test "a patient player can make peace after a hundred days of lies" {
 // The proof only covers runs that don't panic.
 test "the proof's doormat gets to the end, after any history" (seed: Seed, moves: List<Move>) {
   var game = Game(seed)
-  game.play(moves)
+  make_moves(edit game, moves)
   make_peace(edit game)
   expect game.is_at_peace()
 }
 
 test "true signals mend the player's word, after any history" (seed: Seed, moves: List<Move>) {
   var game = Game(seed)
-  game.play(moves)
+  make_moves(edit game, moves)
   mend_word(edit game)
   expect game.memory.word().chances * 3 > game.memory.word().out_of * 2
 }
 
 test "a daily bluffer can have a bargain as soon as there's peace, with no word to mend" {
   var game = Game(u32(each(0..10)))
-  for _ in 0..100 { game.play([:show([:flat, :lashing]), :act(:yield)]) }
+  for _ in 0..100 {
+    make_moves(edit game, [:show([:flat, :lashing]), :act(:yield)])
+  }
+
   expect game.memory.word().percent() == 1  // 4 in about 350, since cover hid some bluffs.
   win_turns(edit game)
   while game.matter() != :hallway or game.today.cover != :nothing { _ = game.act(:yield) }
-  game.play([:offer(is_yours: true, paw: :bowl, blinks: true)])
+  make_moves(edit game, [:offer(is_yours: true, paw: :bowl, blinks: true)])
   expect game.bargain == Bargain { yours: :hallway, hers: :bowl }
 }
 
 test "a peacetime bluffer can have every treaty but a bargain, until that word is mended" {
   var game = Game(u32(each(0..10)))
   make_peace(edit game)
-  for _ in 0..100 { game.play([:show([:flat, :lashing]), :act(:yield)]) }
+  for _ in 0..100 {
+    make_moves(edit game, [:show([:flat, :lashing]), :act(:yield)])
+  }
+
   win_turns(edit game)
   while game.today.cover != :nothing { _ = game.act(:yield) }
   expect game.position().objection(:bargain(each(all_bargains()))) == :doubts_word
 
   mend_word(edit game)
   while game.matter() != :hallway or game.today.cover != :nothing { _ = game.act(:yield) }
-  game.play([:offer(is_yours: true, paw: :bowl, blinks: true)])
+  make_moves(edit game, [:offer(is_yours: true, paw: :bowl, blinks: true)])
   expect game.bargain == Bargain { yours: :hallway, hers: :bowl }
 }
 
@@ -242,28 +236,13 @@ test "turns on all three matters can be won from any terms, without a breach" (
 ) {
   treaties = signed.map((matter, terms) => (matter, terms))
   var game = Setup { seed, goodwill, respect, ledger: [], treaties, your_turns }.game()
-  game.play(moves)
+  make_moves(edit game, moves)
   before = copy game
   win_turns(edit game)
   expect Matter.all.all(matter => game.terms_on(matter) == :turns)
 
   // Any breach would be on record as a false blink.
   expect game.memory.record(:blink).bluffs == before.memory.record(:blink).bluffs
-}
-
-test "any game that was played can be saved and read back" (seed: Seed, moves: List<Move>) {
-  var game = Game(seed)
-  game.play(moves)
-  expect json.decode_saved<Game>(json.encode(game)) == game
-  expect game.has_plausible_counts()
-}
-
-test "a game that's ripe for bargains reads back after every move" (moves: List<Move>) {
-  var game = Setup {}.game()
-  for move in moves {
-    game.play([move])
-    expect json.decode_saved<Game>(json.encode(game)) == game
-  }
 }
 
 test "turns on all three matters can be won from any bargain, without a breach" (

@@ -119,6 +119,25 @@ pub fn lines_for(pose: Pose) -> List<Text> {
     + if pose.paw is some(matter) { ["paw {matter.name}"] } else { [] }
 }
 
+// For generated play. An offer is a case of its own, since few random poses propose a bargain.
+pub type Move =
+  | show(List<Gesture>)
+  | offer(is_yours: Bool, paw: Matter, blinks: Bool)
+  | act(Conduct)
+
+pub fn make_moves(edit game: Game, moves: [Move]) {
+  for move in moves {
+    match move {
+      :show(gestures) => _ = game.show(pose_of(gestures))
+      :offer(is_yours, paw, blinks) => {
+        ears: Gesture = if is_yours { :flat } else { :aside }
+        _ = game.show(Pose { ears, tail: :up, eyes: if blinks { :blink } else { none }, paw })
+      }
+      :act(conduct) => _ = game.act(conduct)
+    }
+  }
+}
+
 // The printed lines as one, so that a test needn't know where they were broken.
 pub fn unwrapped(lines: [Text]) -> Text { lines.map(line => Text(line.trim())).join(" ") }
 

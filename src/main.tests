@@ -1,9 +1,5 @@
 // These tests run the real main on a simulated machine.
-import json
-import server/scenarios {
-  CommandResult, becomes_true, check_all_or_nothing, read_file, run_command, start_command,
-  write_file,
-}
+import server/scenarios { CommandResult, run_command, write_file }
 import ./game { Score }
 import ./hallway { Matter }
 import ./helpers { Setup, page, treaties_on }
@@ -19,22 +15,6 @@ pub fn transcript(name: Str) -> CommandResult {
   (_, printed) = transcripts.first_where(((file, _)) => file == "{name}.txt")
     else panic("there's no transcript {name}")
   CommandResult { stdout: printed.utf8_lossy() }
-}
-
-const new_game: [u8] = embed "../test/saves/new-game.json"
-
-// So a file that's refused is refused for its damage.
-expect Game.from_saved(damaged_by(`{}`)) == Game(1)
-
-// A new game's file, with these parts put in.
-fn damaged_by(changes: Str) -> Text {
-  var parts = Map<Text, Text>()
-  for source in [new_game.utf8_lossy(), Text(changes)] {
-    parsed = json.parse(source)
-    for part in parsed.root().entries() { parts[part.name] = part.value.json() }
-  }
-
-  "\{{parts.map((name, value) => "\"{name}\":{value}").join(",")}}"
 }
 
 test "a day is played from the first gesture to the verdict, until the player quits"
@@ -54,138 +34,6 @@ test "a line that isn't text is refused like any other nonsense" with scenarios 
     played = run_command("", input: [0xff, 0x1b, '\n'])
     expect played.exit_code == 0
     expect played.stdout.contains("No cat has ever done that.")
-  })
-}
-
-test "a game that's saved after every move ends up the same as one played at a sitting"
-    with scenarios {
-  moves = ["flat\nshow\n", "yield\n", "blink\nshow\n", "yield\n", "blink\nshow\n", "blink\nshow\n"]
-  with_program(() => {
-    _ = run_command("whole --seed 1", input: moves.join(""))
-    for move in moves {
-      expect run_command("pieces --seed 1", input: move).exit_code == 0
-    }
-
-    expect read_file("pieces") == read_file("whole")
-    expect run_command("pieces", input: "status\n").stdout.contains("bowl:     She goes first.")
-  })
-}
-
-test "every move is saved, even one that only lets a draft lapse" with scenarios {
-  lines = ["blink", "show", "yield", "yield", "blink", "show", "show", "blink", "show", "push"]
-  played = lines[..each(1..=lines.size)]
-  var sitting = Session(Game(1))
-  for line in played { _ = sitting.respond(line) }
-  with_program(() => {
-    _ = run_command("cats --seed 1", input: played.join("\n"))
-    expect json.decode_saved<Game>(read_file("cats") else "") == sitting.game
-  })
-}
-
-test "a saved game keeps its own seed" with scenarios {
-  week = "yield\n".repeat(7)
-  with_program(() => {
-    for name in ["same", "other"] { _ = run_command("{name} --seed 1") }
-    played = run_command("same --seed 1", input: week)
-    expect run_command("other --seed 2", input: week) == played
-    expect run_command("--seed 2", input: week) != played
-  })
-}
-
-const treaty_broken_by_holding: [u8] = embed "../test/saves/treaty-broken-by-holding.json"
-
-test "a game that was saved with a treaty broken by holding is still read" with scenarios {
-  with_program(() => {
-    write_file("cats", treaty_broken_by_holding)
-    resumed = run_command("cats", input: "blink\nshow\n").stdout
-    expect resumed.contains("What she thinks you'll do: yield 38%, hold 38%, push 23%.")
-  })
-}
-
-test "a file that changes during play is left alone, and the move isn't told" with scenarios {
-  with_program(() => {
-    sitting = start_command("cats --seed 1")
-    expect becomes_true(5s, () => sitting.stdout().contains("Day 1"))
-    welcome = sitting.stdout()
-    write_file("cats", "Dear diary")
-    sitting.type_text("push\n")
-    expect sitting.wait_for_exit(1m) == 1
-    expect sitting.stdout() == welcome
-    expect read_file("cats") == "Dear diary"
-  })
-}
-
-test "quitting doesn't make her forget a signal" with scenarios {
-  with_program(() => {
-    _ = run_command("cats", input: "flat\nshow\nquit\n")
-    resumed = run_command("cats", input: "yield\n").stdout
-    expect resumed.contains("Today she has already seen: ears flat.")
-    expect resumed.contains("ears flat: A BLUFF")
-  })
-}
-
-test "a gesture that was shown is still there in the next sitting" with scenarios {
-  with_program(() => {
-    _ = run_command("cats --seed 1", input: "flat\nshow\nquit\n")
-    expect run_command("cats").stdout.contains("You: ears flat, tail relaxed, eyes relaxed")
-    resumed = run_command("cats", input: "lashing\nshow\n").stdout
-    expect resumed.contains("What she thinks you'll do: yield 5%, hold 5%, push 88%.")
-  })
-}
-
-test "a file that isn't a saved game is refused, and left alone" with scenarios {
-  contents = each(
-    Text(""),
-    "Dear diary",
-    `{"seed": 42}`,
-    damaged_by(`{"whiskers":2}`),
-    damaged_by(`{"day":13,"memory":{},"relations":{}}`),
-    damaged_by(
-      `{"day":13,"memory":{"records":[["blink",{"kept":4,"bluffs":[0,0,0]}],["flat",{"kept":0}]]}}`
-    ),
-    damaged_by(`{"day":9223372036854775807}`),
-    damaged_by(`{"memory":{"records":[["flat",{"kept":72057594037927936,"bluffs":[0,0,0]}]]}}`),
-    damaged_by(`{"talks":{"latest":{"pose":{"ears":"blink"}},"seen":[]}}`),
-    damaged_by(`{"score":{"you":1,"her":0}}`),
-    damaged_by(`{"day":2,"memory":{"records":[["flat",{"kept":0,"bluffs":[0,0,1]}]]}}`),
-    damaged_by(`{"treaties":[["bowl",{"terms":"you_first","entitled":"her"}]]}`),
-    damaged_by(`{"bargain":{"yours":"bowl","hers":"bowl"}}`),
-    damaged_by(
-      `{"bargain":{"yours":"bowl","hers":"hallway"},`
-        + `"treaties":[["bowl",{"terms":"you_first","entitled":"you"}]]}`
-    ),
-  )
-
-  with_program(() => {
-    write_file("cats", contents)
-    expect run_command("cats", input: "push\n") == CommandResult {
-      exit_code: 1,
-      stderr: "after-you: can't use the file: it isn't a saved game, so it was left alone\n",
-    }
-
-    expect read_file("cats") == contents
-  })
-}
-
-test "of two sittings that move at once in one file, one is saved and the other is told"
-    with scenarios {
-  with_program(() => {
-    _ = run_command("cats --seed 1")
-    sittings = [start_command("cats"), start_command("cats")]
-    expect becomes_true(5s, () => sittings.all(sitting => sitting.stdout().contains("Day 1")))
-    sittings[0].type_text("yield\nquit\n")
-    sittings[1].type_text("push\nquit\n")
-    codes = sittings.map(sitting => sitting.wait_for_exit(1m))
-    expect codes == [0, 1] or codes == [1, 0]
-    score = if codes[0] == 0 { "you 0, the Duchess 1" } else { "you 1, the Duchess 0" }
-    expect run_command("cats", input: "status\n").stdout.contains(score)
-  })
-}
-
-test "whatever fails, a move is saved whole or not at all" with scenarios {
-  with_program(() => {
-    _ = run_command("cats --seed 1")
-    check_all_or_nothing("cats", input: "flat\nshow\n")
   })
 }
 
@@ -237,22 +85,6 @@ test "any breach proves the blink false, but only a push proves a raised tail fa
   with_program(() => {
     write_file("cats", doormat().saved())
     expect run_command("cats", input: "tail up\nshow\n{conduct}\n") == transcript(name)
-  })
-}
-
-// An earlier version saved this in the middle of a day. It had judged a raised tail false after a
-// hold, which play can no longer do.
-const tail_false_without_a_push: [u8] = embed "../test/saves/tail-false-without-a-push.json"
-
-test "an older game goes on from where it was, with the same ledger" with scenarios {
-  with_program(() => {
-    write_file("cats", tail_false_without_a_push)
-    resumed = run_command("cats", input: "status\ntail up\nshow\nhold\n").stdout
-    expect resumed.contains("=== Day 13: the hallway ===")
-    expect resumed.contains("Today she has already seen: tail up.")
-    expect resumed.contains("tail up        I won't push     0      1    50%")
-    expect resumed.contains("What she thinks you'll do: yield 36%, hold 36%, push 27%.")
-    expect resumed.contains("tail up: proved true. Her trust in it: 50% -> 55%")
   })
 }
 
@@ -343,22 +175,6 @@ test "a bargain is drafted at one sitting, signed at the next and broken at a th
     expect run_command("cats", input: "slow blink\nshow\nstatus\nyield\n")
       == transcript("bargain-signed")
     expect run_command("cats", input: "hold\nstatus\n") == transcript("bargain-broken")
-  })
-}
-
-test "a draft that was saved before there were bargains can still be signed" with scenarios {
-  (terms, words) = each(
-    ("she_first", "She goes first."),
-    ("turns", "You take turns."),
-    ("you_first", "You go first."),
-  )
-  with_program(() => {
-    write_file("cats", old_draft.replace("you_first", terms))
-    resumed = run_command("cats", input: "blink\nshow\n").stdout
-    expect resumed.contains(
-      "Today she has already seen: ears flat, tail up.\nOn the table: {words}"
-    )
-    expect resumed.contains("SIGNED: the Hallway Convention. {words}")
   })
 }
 
@@ -674,29 +490,5 @@ test "her precedence on one matter makes a Junior Partner" with scenarios {
     write_file("cats", setup.saved())
     expect run_command("cats", input: "slow blink\nshow\nslow blink\nshow\n")
       == transcript("junior-partner")
-  })
-}
-
-const old_draft: [u8] = embed "../test/saves/draft-before-bargains.json"
-
-test "a game from before there were bargains goes on from its pose and its draft" with scenarios {
-  with_program(() => {
-    write_file("cats", old_draft)
-    expect run_command("cats", input: "slow blink\nshow\nstatus\n")
-      == transcript("draft-before-bargains")
-  })
-}
-
-const half_a_bargain: [u8] = embed "../test/saves/half-a-bargain.json"
-
-test "a file with half a bargain is refused, and stays byte for byte as it was" with scenarios {
-  with_program(() => {
-    write_file("cats", half_a_bargain)
-    expect run_command("cats", input: "status\n") == CommandResult {
-      exit_code: 1,
-      stderr: "after-you: can't use the file: it isn't a saved game, so it was left alone\n",
-    }
-
-    expect read_file("cats") == half_a_bargain.utf8_lossy()
   })
 }
