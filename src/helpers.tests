@@ -2,6 +2,7 @@
 import ./game { Game, Score }
 import ./hallway { Errand, Matter }
 import ./memory { Record }
+import ./narration { evening, her_reply }
 import ./outcome { Level }
 import ./pose { Conduct, Gesture, Pose }
 import ./rival { Mood }
@@ -117,6 +118,21 @@ pub fn play(edit sitting: Session, lines: [Text]) -> Text {
 pub fn lines_for(pose: Pose) -> List<Text> {
   pose.gestures().map(gesture => Text(gesture.name))
     + if pose.paw is some(matter) { ["paw {matter.name}"] } else { [] }
+}
+
+// Shows the gestures, acts, and returns what's told of the evening.
+pub fn end_of_day(edit game: Game, gestures: [Gesture], conduct: Conduct) -> List<Text> {
+  _ = game.show(pose_of(gestures))
+  before = copy game
+  outcome = game.act(conduct)
+  evening(before, game, outcome)
+}
+
+// What's told of her reply to these gestures, unwrapped.
+pub fn reply_to(take game: Game, gestures: [Gesture]) -> Text {
+  before = copy game
+  exchange = game.show(pose_of(gestures))
+  unwrapped(her_reply(before, exchange))
 }
 
 // For generated play. An offer is a case of its own, since few random poses propose a bargain.

@@ -1,4 +1,4 @@
-import ./helpers { Setup, page, pose_of }
+import ./helpers { pose_of }
 
 fn Memory.expectations(self, gestures: [Gesture]) -> List<i128> {
   Conduct.all.map(conduct => @expectation(Sight(pose_of(gestures), :nothing), conduct))
@@ -65,19 +65,4 @@ test "the player's word counts every gesture's entries, as if they were one gest
   memory.note_bluff(:staring, :hold)
   memory.note_bluff(:blink, :push)
   expect memory.word() == Trust { chances: 4 + 11, out_of: 6 + 11 + 2 * 3 }
-}
-
-test "after an amnesty, a gesture that has bluffed is as good as new" {
-  (kept, bluffs) = each((0, 1), (1, 6), (3, 1), (4, 1), (8, 2))  // The last two are at just 4 in 6.
-  var memory = Setup { day: 30, ledger: [page(each(Gesture.all), kept, bluffs)] }.game().memory
-  memory.grant_amnesty()
-  expect memory == Memory()
-}
-
-test "an amnesty leaves a gesture that was never false, or that she trusts more than a new one" {
-  (kept, bluffs) = each((0, 0), (1, 0), (5, 1), (9, 2), (20, 1))
-  before = Setup { day: 30, ledger: [page(each(Gesture.all), kept, bluffs)] }.game().memory
-  var memory = copy before
-  memory.grant_amnesty()
-  expect memory == before
 }

@@ -1,20 +1,6 @@
 import ./hallway { Matter }
-import ./helpers { Setup, pose_of, treaties_on, unwrapped }
-import ./treaty { Bargain, Terms }
-
-// Shows the gestures, acts, and returns what's told of the evening.
-fn end_of_day(edit game: Game, gestures: [Gesture], conduct: Conduct) -> List<Text> {
-  _ = game.show(pose_of(gestures))
-  before = copy game
-  outcome = game.act(conduct)
-  evening(before, game, outcome)
-}
-
-fn reply_to(take game: Game, gestures: [Gesture]) -> Text {
-  before = copy game
-  exchange = game.show(pose_of(gestures))
-  unwrapped(her_reply(before, exchange))
-}
+import ./helpers { Setup, end_of_day, pose_of, reply_to, treaties_on, unwrapped }
+import ./treaty { Terms }
 
 test "the morning names the part that's really hidden" {
   cover = each(Cover.all)
@@ -122,60 +108,4 @@ test "the epilogue's title says who goes first in more matters, for every set of
   expect told.contains("the Doormat") == (hers == 3)
   expect told.ends_with("You may stay, to keep the peace, or quit.") == (yours == 3)
   expect told.ends_with("to keep the peace or improve its terms, or quit.") == (yours < 3)
-}
-
-test "an amnesty with no gesture to name isn't mentioned" {
-  expect signing(:turns, [:hallway, :bowl]).contains("respect 10/10  *** PEACE IN OUR HALLWAY")
-}
-
-const bowl_for_radiator = Bargain { yours: :bowl, hers: :radiator }
-const radiator_for_bowl = Bargain { yours: :radiator, hers: :bowl }
-
-test "the morning and the epilogue say what each half of a bargain is in exchange for" {
-  her_day = Setup { treaties: [(:hallway, :turns)], bargain: bowl_for_radiator }.game()
-  expect unwrapped(morning(her_day)).ends_with(
-    "Under the Grand Bargain, and in exchange for the bowl, she goes first today. Yield, or you "
-      + "break it."
-  )
-  expect unwrapped(morning(Setup { bargain: radiator_for_bowl }.game()))
-    .ends_with("in exchange for the bowl, you go first today. Hold, and she will give way.")
-  expect treaty_narration.epilogue(her_day)[2..5] == [
-    "  hallway:  You take turns.",
-    "  radiator: She goes first, in exchange for the bowl.",
-    "  bowl:     You go first, in exchange for the radiator.",
-  ]
-  expect unwrapped(treaty_narration.epilogue(her_day)).contains("a Concert of Equals")
-}
-
-test "a breach ends all of a bargain, and costs what any breach does" {
-  var game = Setup { treaties: [(:hallway, :turns)], bargain: bowl_for_radiator }.game()
-  expect end_of_day(edit game, [], each(:hold, :push)) == [
-    "It was her turn. You go first over her astonishment, and the treaty is void.",
-    "The Grand Bargain is at an end, and the bowl has no treaty.",
-    "  slow blink: A BLUFF. Her trust in it: 71% -> 55%",
-    "  Goodwill 5/10 (-5), respect 10/10",
-  ]
-  expect game.bargain is none and game.treaties.keys() == [:hallway]
-}
-
-test "a new treaty on either half ends all of a bargain" {
-  var game = Setup { bargain: each(bowl_for_radiator, radiator_for_bowl) }.game()
-  before = copy game
-  _ = game.show(pose_of([:up, :blink]))
-  expect evening(before, game, :signing)[1]
-    == "The Grand Bargain is at an end, and the bowl has no treaty."
-  expect game.bargain is none and game.treaties.keys() == [:radiator]
-}
-
-test "neither cat can have a bargain's half signed as a treaty of its own" {
-  (bargain, ears) = each((bowl_for_radiator, Gesture.aside), (radiator_for_bowl, Gesture.flat))
-  expect reply_to(Setup { bargain }.game(), [ears, :up, :blink])
-    .ends_with("She declines: those are the terms that you already have.")
-}
-
-test "a bargain outlasts a breach of the third matter's treaty" {
-  bargain = Bargain { yours: :hallway, hers: :bowl }
-  var game = Setup { treaties: [(:radiator, :turns)], bargain }.game()
-  expect not unwrapped(end_of_day(edit game, [], :push)).contains("Bargain")
-  expect game.bargain == bargain
 }

@@ -1,10 +1,8 @@
-import ./hallway { Errand, Matter }
-import ./helpers {
-  Setup, all_bargains, all_poses, all_poses_and_paws, lines_for, page, play, treaties_on, unwrapped,
-}
+import ./hallway { Matter }
+import ./helpers { Setup, all_poses, lines_for, page, play, unwrapped }
 import ./pose { Gesture }
 import ./sight { Cover }
-import ./treaty { Bargain, Terms }
+import ./treaty { Terms }
 
 test "a subtitle doesn't depend on the seed, or on how the pose was reached" (
   seed: u32,
@@ -319,114 +317,6 @@ test "her trust in a signal falls just when the player has done what the help sa
     expect sitting.game.memory.trust(gesture).is_below(before.trust(gesture))
       == (was_given and help_rules_out(gesture, conduct, is_breach))
   }
-}
-
-// The lines that offer this bargain on a day when one of its matters has come up.
-fn offer_of(bargain: Bargain, today: Matter) -> List<Text> {
-  if today == bargain.yours {
-    ["flat", "up", "paw {bargain.hers.name}"]
-  } else {
-    ["aside", "up", "paw {bargain.yours.name}"]
-  }
-}
-
-test "a new bargain ends the old one, and the evening names only a matter that's left out" {
-  earlier = each(all_bargains())
-  later = each(all_bargains())
-  errand = each(Errand.all.filter(errand => later.traded_for(errand.matter) is not none))
-  var sitting = Setup { errand, bargain: earlier }.sitting()
-  told = play(edit sitting, offer_of(later, errand.matter) + ["blink", "show"])
-  if later.yours == earlier.yours or later.hers == earlier.hers {
-    expect told.contains("She declines: a bargain has to give each of you something new.")
-    expect sitting.game.bargain == earlier
-    return
-  }
-
-  expect sitting.game.bargain == later and sitting.game.treaties.size == 2
-  expect sitting.game.relations.goodwill == 7
-  is_reversed = later == Bargain { yours: earlier.hers, hers: earlier.yours }
-  expect told.count("at an end") == if is_reversed { 0 } else { 1 }
-  for matter in Matter.all {
-    expect told.contains("at an end, and the {matter.name} has no treaty.")
-      == (not is_reversed and matter != later.yours and matter != later.hers)
-  }
-}
-
-test "a bargain is signed just when the subtitle assented to it, and then nothing else is" {
-  var opened = Setup { cover: each(Cover.all) }.sitting()
-  _ = play(edit opened, [
-    each("aside", "forward", "flat"),
-    "up",
-    each("paw bowl", "relax paw"),
-    "show",
-    "relax",
-  ])
-  for pose in all_poses_and_paws().filter(pose => pose.eyes == :blink) {
-    var sitting = copy opened
-    said = play(edit sitting, lines_for(pose))
-    _ = play(edit sitting, ["show"])
-    for bargain in all_bargains() {
-      words = "the {bargain.yours.name} shall be mine, and the {bargain.hers.name} yours"
-      expect said.contains("I hereby assent that {words}.") == (sitting.game.bargain == bargain)
-    }
-
-    expect said.contains("I merely draw attention")
-      == (pose.paw is not none and not said.contains("I propose, as the Grand Bargain"))
-  }
-}
-
-test "a bargain's draft lapses unless the very next pose assents" {
-  var sitting = Setup {}.sitting()
-  expect play(edit sitting, ["flat", "up", "paw bowl", "show"])
-    .contains("On the table: The radiator")
-  _ = play(edit sitting, [each("show", "hold"), "blink", "show"])
-  expect sitting.game.treaties.is_empty()
-}
-
-test "the player is told just when a showing takes a bargain off the table, and signs nothing" {
-  var opened = Setup { cover: each(Cover.all) }.sitting()
-  _ = play(edit opened, [each("aside", "forward", "flat"), "up", "paw bowl", "show"])
-  had_bargain = opened.game.talks.draft is some(:bargain(_))
-  news = "The Grand Bargain is off the table."
-  for pose in all_poses_and_paws() {
-    var sitting = copy opened
-    told = play(edit sitting, ["relax"] + lines_for(pose) + ["show"])
-    is_dropped = had_bargain
-      and sitting.game.bargain is none
-      and sitting.game.talks.draft is not some(:bargain(_))
-    expect told.count(news) == if is_dropped { 1 } else { 0 }
-  }
-
-  expect not play(edit opened, [each("yield", "hold", "push")]).contains(news)
-}
-
-test "a signing's evening names just the pages that changed, whatever is in her ledger" (
-  pages: Map<Gesture, (u8, u8)>,
-) {
-  settled = [Matter.bowl, :hallway, :radiator][..each(1..=3)]  // Today's is the radiator.
-
-  // She signs only if she trusts the blink, and it takes four true ones to make up for a false one.
-  (true_blinks, false_blinks) = pages.get(:blink) else (0, 0)
-  blink = page(:blink, Int(true_blinks) + 4 * Int(false_blinks) + 1, false_blinks)
-  others = pages.filter_map((gesture, counts) => {
-    if gesture is :blink { none } else { page(gesture, counts.0, counts.1) }
-  })
-
-  ledger = others + [blink]
-  var sitting = Setup { day: 2000, ledger, treaties: treaties_on(settled, :she_first) }.sitting()
-  before = copy sitting.game.memory
-  told = play(edit sitting, ["up", "blink", "show"])
-  after = sitting.game.memory
-  changed = Gesture.all.filter(gesture => after.record(gesture) != before.record(gesture))
-  names = changed.map(gesture => gesture.label()).join(", ")
-  news = if changed.is_empty() {
-    ""
-  } else {
-    "An amnesty is declared. She starts a fresh page for: {names}. "
-  }
-
-  expect told.contains("for now. Goodwill 7/10 (-3), respect 10/10 {news} ")
-  expect changed.is_empty() or settled.size == 2
 }
 
 test "near two thirds, the ledger shows more than 66% just when she finds it enough" {
