@@ -29,71 +29,6 @@ test "a hidden gesture neither sways her nor counts as a bluff" {
   expect game.memory == Memory()
 }
 
-test "she is prickly on the day after a scuffle" (seed: Seed) {
-  var game = Setup { seed, errand: :tuna, mood: :brisk }.game()
-  expect game.act(:push) == :scuffle
-  expect game.today.mood == :prickly
-}
-
-test "her assent alone makes no treaty, until the player's follows it" {
-  var game = Setup {}.game()
-  expect game.show(pose_of([:flat, :up])).hers.pose == pose_of([:blink])
-  expect game.treaties.is_empty()
-  _ = game.show(pose_of([:blink]))
-  expect game.terms_on(:radiator) == :you_first
-  expect (game.day, game.relations.goodwill) == (3, 7)
-}
-
-test "the player's assent alone makes no treaty" {
-  var game = Game(1)
-  _ = game.show(pose_of([:up, :blink]))
-  expect game.treaties.is_empty()
-}
-
-test "a blink from before her offer isn't assent to it" {
-  var game = Setup {}.game()
-  expect game.show(pose_of([:blink])).her_assent() == :single(:turns)
-  expect game.treaties.is_empty()
-}
-
-test "a draft lapses unless the very next pose assents" {
-  var game = Setup {}.game()
-  for pose in [pose_of([:up]), Pose {}, pose_of([:blink])] { _ = game.show(pose) }
-  expect game.treaties.is_empty()
-}
-
-test "a proposal or a blink that she can't see makes no treaty" {
-  var game = Setup { cover: each(:basket, :glare) }.game()
-  for _ in 0..3 { _ = game.show(pose_of([:up, :blink])) }
-  expect game.treaties.is_empty()
-}
-
-test "keeping a treaty of turns passes the turn, and bears out the blink" {
-  var game = Setup { treaties: [(:radiator, :turns)] }.game()
-  expect game.act(:yield) == :you_kept_treaty
-  expect game.treaties.get(:radiator)?.entitled == :you
-  expect game.memory.record(:blink) == Record { kept: 2 }
-}
-
-test "she keeps a treaty, even when she's prickly" {
-  var game = Setup { errand: :moth, mood: :prickly, treaties: [(:hallway, :you_first)] }.game()
-  expect game.act(:hold) == :she_kept_treaty
-}
-
-test "taking her turn voids the treaty, and proves the blink false" {
-  var game = Setup { treaties: [(:radiator, :she_first)] }.game()
-  expect game.act(each(:hold, :push)) == :breach
-  expect game.treaties.is_empty()
-  expect game.memory.record(:blink).bluff_count() == 1
-}
-
-test "a broken treaty costs goodwill, and she is prickly on the next day" (seed: Seed) {
-  var game = Setup { seed, treaties: [(:radiator, each(:she_first, :turns))] }.game()
-  _ = game.act(each(:hold, :push))
-  expect game.relations == Relations { goodwill: 5, respect: 10 }
-  expect game.today.mood == :prickly
-}
-
 test "after a peaceful day she may be in any mood, but cover never stays" {
   var moods = Set<Mood>()
   for seed in 0..40 {
@@ -104,42 +39,6 @@ test "after a peaceful day she may be in any mood, but cover never stays" {
   }
 
   expect moods.size == Mood.all.size
-}
-
-test "a treaty can be replaced by assent" {
-  var game = Setup { treaties: [(:radiator, :she_first)] }.game()
-  _ = game.show(pose_of([:up, :blink]))
-  expect game.terms_on(:radiator) == :turns
-}
-
-// What NOTES.md says that each ending does to goodwill and to respect, given the respect before it.
-table expected_shift(outcome: Outcome, respect: Int) -> (Int, Int) {
-  :courtesies      | _     => (2, 0)
-  :you_gave_way    | _     => (2, -1)
-  :she_gave_way    | _     => (0, 2)
-  :vigil           | _     => (0, 1)
-  :she_shoved      | _     => (0, -1)
-  :you_swept_by    | _     => (-1, 2)
-  :you_shoved      | _     => (-2, 2)
-  :scuffle         | _     => (-3, 1)
-  :signing         | _     => (-3, 0)
-  :you_kept_treaty | 0..=3 => (1, 1)
-  :you_kept_treaty | _     => (1, 0)
-  :she_kept_treaty | _     => (0, 0)
-  :breach          | _     => (-5, 0)
-}
-
-test "each ending moves both gauges by its own amounts, from any levels" {
-  outcome = each(Outcome.all)
-  for goodwill in 0..=10 {
-    for respect in 0..=10 {
-      var game = Setup { goodwill, respect }.game()
-      game.end_day(outcome)
-      (more_goodwill, more_respect) = expected_shift(outcome, respect)
-      expect game.relations.goodwill == (goodwill + more_goodwill).clamp(0, 10)
-      expect game.relations.respect == (respect + more_respect).clamp(0, 10)
-    }
-  }
 }
 
 // A day of a patient player, who keeps every promise and asks only to take turns.

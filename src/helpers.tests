@@ -64,6 +64,20 @@ pub fn Setup.saved(self) -> Text {
     """
 }
 
+// She goes first in everything, and has neither goodwill nor respect.
+pub fn doormat() -> Setup {
+  Setup {
+    seed: 6,
+    day: 7,
+    errand: :patrol,
+    mood: :gracious,
+    goodwill: 0,
+    respect: 0,
+    ledger: [page(:blink, kept: 3)],
+    treaties: treaties_on([:bowl, :radiator, :hallway], :she_first),
+  }
+}
+
 // A page of her ledger. Its bluffs are filed under a push, or under a hold if it promises to push.
 pub fn page(gesture: Gesture, kept: Int, bluffs: Int = 0) -> (Gesture, Record) {
   instead: Conduct = if gesture.is_kept_by(:push) { :hold } else { :push }

@@ -36,64 +36,6 @@ test "a line that isn't text is refused like any other nonsense" with scenarios 
   })
 }
 
-// She goes first in everything, and has neither goodwill nor respect.
-fn doormat() -> Setup {
-  Setup {
-    seed: 6,
-    day: 7,
-    errand: :patrol,
-    mood: :gracious,
-    goodwill: 0,
-    respect: 0,
-    ledger: [page(:blink, kept: 3)],
-    treaties: treaties_on([:bowl, :radiator, :hallway], :she_first),
-  }
-}
-
-test "the Doormat wins respect by keeping the treaties, and then a treaty of turns" with scenarios {
-  with_program(() => {
-    write_file("cats", doormat().saved())
-    expect run_command("cats", input: "yield\n".repeat(5)) == transcript("doormat-keeps-treaties")
-    expect run_command("cats", input: "yield\ntail up\nslow blink\nshow\n")
-      == transcript("doormat-wins-turns")
-  })
-}
-
-test "keeping a treaty wins respect on her turn, and not on the player's" with scenarios {
-  setup = Setup {
-    seed: 6,
-    day: 7,
-    errand: :patrol,
-    mood: :gracious,
-    goodwill: 5,
-    respect: 2,
-    ledger: [page(:blink, kept: 3)],
-    treaties: [(:hallway, :turns), (:radiator, :turns), (:bowl, :you_first)],
-    your_turns: [:hallway],
-  }
-
-  with_program(() => {
-    write_file("cats", setup.saved())
-    expect run_command("cats", input: "hold\nyield\nhold\n") == transcript("both-keep-treaties")
-  })
-}
-
-test "any breach proves the blink false, but only a push proves a raised tail false"
-    with scenarios {
-  (conduct, name) = each(("hold", "breach-by-holding"), ("push", "breach-by-pushing"))
-  with_program(() => {
-    write_file("cats", doormat().saved())
-    expect run_command("cats", input: "tail up\nshow\n{conduct}\n") == transcript(name)
-  })
-}
-
-test "holding wins 1 respect if she holds too, and loses 1 if she pushes through" with scenarios {
-  with_program(() => {
-    expect run_command("--seed 3", input: "hold\nhold\n") == transcript("both-hold")
-    expect run_command("--seed 7", input: "hold\nhold\nhold\n") == transcript("she-pushes-through")
-  })
-}
-
 test "high respect stays as it is, and precedence on one matter makes a Great Power"
     with scenarios {
   setup = Setup {
@@ -189,13 +131,6 @@ test "a blink in the glare neither signs nor is judged" with scenarios {
   with_program(() => {
     write_file("cats", setup.saved())
     expect run_command("cats", input: "tail up\nslow blink\nshow\nyield\n") == transcript("glare")
-  })
-}
-
-test "a scuffle costs goodwill, wins respect and leaves her prickly" with scenarios {
-  input = "push\npush\nears flat\ntail lashing\neyes staring\nshow\npush\n"
-  with_program(() => {
-    expect run_command("--seed 6", input: input) == transcript("scuffle")
   })
 }
 

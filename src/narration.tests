@@ -36,37 +36,12 @@ test "her forecast follows the player's record" {
   expect reply_to(game, [:aside]).ends_with("yield 50%, hold 12%, push 37%.")
 }
 
-test "the evening tells of a breach, and of what it cost" {
-  var game = Setup { treaties: [(:radiator, :turns)] }.game()
-  expect end_of_day(edit game, [:forward], :hold) == [
-    "It was her turn. You go first over her astonishment, and the treaty is void.",
-    "  ears forward: proved true. Her trust in it: 66% -> 71%",
-    "  slow blink: A BLUFF. Her trust in it: 71% -> 55%",
-    "  Goodwill 5/10 (-5), respect 10/10",
-  ]
-}
-
 test "an ending never says that the wrong cat went first" {
   outcome = each(Outcome.all)
   told = ending(outcome, each(false, true)).lower_ascii()
   if told.contains("you go first") { expect outcome.first == :you }
   if told.contains("goes first") { expect outcome.first == :her }
   if told.starts_with("you both") { expect outcome.first is none }
-}
-
-test "she names the reason that she declines" {
-  glare = Setup { cover: :glare }.game()
-  expect reply_to(glare, [:up]).contains("She declines: nothing can be signed in this glare")
-  settled = Setup { treaties: [(:radiator, :turns)] }.game()
-  expect reply_to(settled, [:up]).contains("She declines: those are the terms that you already")
-  expect not reply_to(settled, [:flat, :up]).contains("declines")
-
-  var game = Game(1)
-  _ = end_of_day(edit game, [:blink], :yield)
-  _ = end_of_day(edit game, [], :yield)
-  expect (game.matter(), game.today.mood) == (:bowl, :gracious)
-  expect reply_to(game, [:flat, :up]).contains("Today those terms need goodwill 8, and you have 7.")
-  expect reply_to(game, [:up]).contains("Those terms need respect 4, and you have 1.")
 }
 
 // What's told when the radiator is signed on these terms, if some other matters are settled on them

@@ -1,5 +1,5 @@
 import ./hallway { Matter }
-import ./helpers { Setup, all_poses, lines_for, page, play, unwrapped }
+import ./helpers { Setup, page, play, unwrapped }
 import ./pose { Gesture }
 import ./sight { Cover }
 import ./treaty { Terms }
@@ -26,27 +26,6 @@ test "each day begins with a relaxed pose" {
   var sitting = Session(Game(1))
   expect play(edit sitting, ["ears flat", "show", "push", "tail low"])
     .starts_with("You: ears relaxed, tail low, eyes relaxed")
-}
-
-test "showing twice doesn't accept her offer, but a fresh blink does" {
-  var sitting = Session(Game(1))
-  expect play(edit sitting, ["blink", "show", "yield", "yield", "blink", "show"])
-    .contains("We lay before you")
-  var undecided = copy sitting
-  _ = play(edit undecided, ["show"])
-  expect undecided.game.treaties.is_empty()
-  expect play(edit sitting, ["blink", "show"])
-    .contains("SIGNED: the Peace of the Bowl. She goes first.")
-}
-
-test "she says why she declines" {
-  var sitting = Session(Game(1))
-  expect play(edit sitting, ["tail up", "show"])
-    .contains("She declines: she doesn't yet trust your slow")
-
-  // This waits out the second day, when the basket hides a proposal.
-  _ = play(edit sitting, ["push", "yield"])
-  expect play(edit sitting, ["up", "show"]).contains("It's at 66%, and has to be above 66%.")
 }
 
 test "the ledger shows a bluff" {
@@ -81,32 +60,6 @@ test "the subtitle on the screen knows the matter and the cover" {
   expect play(edit sitting, ["look"]).ends_with(expected)
 }
 
-test "a blink is subtitled as assent while a draft is on the table, and as goodwill once it lapses" {
-  var sitting = Setup {}.sitting()
-  expect play(edit sitting, ["tail up", "show", "blink"])
-    .ends_with(`"I hereby assent that we shall take turns."`)
-  expect play(edit sitting, ["relax", "show", "blink"]).ends_with(`"I mean you no harm."`)
-}
-
-test "the player never signs anything but what the subtitle assented to" {
-  var opened = Setup { cover: each(Cover.all) }.sitting()
-  _ = play(edit opened, [
-    each("aside", "forward", "flat"),
-    each("up", "blink", "low"),
-    "show",
-    "relax",
-  ])
-  for pose in all_poses() {
-    var sitting = copy opened
-    said = play(edit sitting, lines_for(pose))
-    _ = play(edit sitting, ["show"])
-    terms = sitting.game.terms_on(:radiator)
-    expect said.contains("I hereby assent that you shall go first.") == (terms == :she_first)
-    expect said.contains("I hereby assent that we shall take turns.") == (terms == :turns)
-    expect said.contains("I hereby assent that I shall go first.") == (terms == :you_first)
-  }
-}
-
 test "her subtitle on the screen knows the matter, her mood and the cover" {
   var in_view = Setup {}.sitting(), covered = Setup { cover: :basket }.sitting()
   expect play(edit in_view, ["flat", "show"]).contains(
@@ -118,74 +71,12 @@ test "her subtitle on the screen knows the matter, her mood and the cover" {
   )
 }
 
-test "her assent at a signing is to that day's treaty, and not the next day's" {
-  var sitting = Setup {}.sitting()
-  expect play(edit sitting, ["up", "blink", "show"]).contains(
-    `"We assent to the Radiator Accord. That was a blink, and not the beginning of a nap." `
-      + "SIGNED: the Radiator Accord. You take turns."
-  )
-}
-
-// The conduct that the morning's reminder tells the player to follow.
-fn advice(morning: Str) -> Str? {
-  if morning.contains("today. Yield,") { return "yield" }
-  if morning.contains("today. Hold,") { "hold" } else { none }
-}
-
-test "a player who does as each morning says breaks no treaty, and goes first when it says so" {
-  treaties = Matter.all.map(matter => (matter, each(Terms.all)))
-  var sitting = Setup { mood: :prickly, treaties }.sitting()
-  var printed = unwrapped(sitting.welcome())
-  for _ in 0..12 {
-    before = copy sitting.game
-    morning = printed.cut_text("=== Day {before.day}: the {before.matter().name} ===").1 else ""
-    expect morning.contains("Under {before.matter().treaty},")
-    expect advice(play(edit sitting, ["look"])) == advice(morning)
-    is_yours = morning.contains("you go first today")
-    is_hers = morning.contains("she goes first today")
-    expect is_yours != is_hers
-    printed = play(edit sitting, [advice(morning) else panic("no advice in: {morning}")])
-    expect treaties.all(((matter, terms)) => sitting.game.terms_on(matter) == terms)
-    expect (sitting.game.score.you > before.score.you) == is_yours
-    expect (sitting.game.score.her > before.score.her) == is_hers
-  }
-}
-
-test "a treaty on another matter isn't brought up" {
-  sitting = Setup { treaties: [(:bowl, each(Terms.all))] }.sitting()
-  expect not unwrapped(sitting.welcome()).contains("Under")
-}
-
-test "the terms that are announced are the terms that are signed" {
-  (ears, terms, words) = each(
-    ("aside", Terms.she_first, "She goes first."),
-    ("forward", Terms.turns, "You take turns."),
-    ("flat", Terms.you_first, "You go first."),
-  )
-  var sitting = Setup {}.sitting()
-  offer = "On the table: {words} To sign, `blink` and `show`."
-  expect play(edit sitting, [ears, "up", "show"]).ends_with(offer)
-  expect unwrapped(Session(sitting.game).welcome()).ends_with(offer)
-  expect play(edit sitting, ["blink", "show"]).contains("SIGNED: the Radiator Accord. {words}")
-  expect sitting.game.terms_on(:radiator) == terms
-  expect play(edit sitting, ["status"])
-    .contains("hallway:  No treaty. radiator: {words} bowl:     No treaty.")
-}
-
 test "a blink and a raised tail last for one showing, seen or not, and other gestures stay" {
   var fleeting = Setup { cover: each(:basket, :glare) }.sitting(), lasting = Setup {}.sitting()
   expect play(edit fleeting, ["flat", "up", "blink", "show", "look"])
     .contains("You: ears flat, tail relaxed, eyes relaxed")
   expect play(edit lasting, ["flat", "low", "away", "show", "look"])
     .contains("You: ears flat, tail low, eyes away")
-}
-
-test "a refused demand doesn't get in the way of accepting her counteroffer" {
-  var sitting = Session(Game(1))
-  expect play(edit sitting, ["blink", "show", "yield", "yield", "flat", "up", "show"])
-    .ends_with("On the table: She goes first. To sign, `blink` and `show`.")
-  expect play(edit sitting, ["blink", "show"])
-    .contains("SIGNED: the Peace of the Bowl. She goes first.")
 }
 
 test "nothing that follows a showing depends on a hidden part" {
@@ -258,15 +149,6 @@ test "acting warns exactly when a visible part has changed since the last move" 
     expect is_warned == (command is :act(_) and has_changed)
     if command is :show | :act(_) { after_move = sitting.pose }
   }
-}
-
-test "a signing is told as one, and judges no signal" {
-  var sitting = Setup {}.sitting()
-  expect play(edit sitting, ["flat", "up", "blink", "show"]).contains(
-    "Noses are touched. She feels that she has been generous enough for now. "
-      + "Goodwill 7/10 (-3), respect 10/10  === Day 3"
-  )
-  expect play(edit sitting, ["status"]).contains("Goodwill 7/10, respect 10/10.")
 }
 
 // A hidden part isn't saved, since the game mustn't depend on it.

@@ -24,6 +24,9 @@ pub fn cost_of_acting(edit game: Game, conduct: Conduct) -> Outcome {
   spec is_breach = breaks_treaty(before, conduct)
   spec was = before.relations
 
+  // Rule: The gauges move as they do for the day's ending, whose amounts costs.tests checks.
+  claim game.relations == was.after(result)
+
   // Rule: As the help says, yielding wins goodwill, pushing costs it, and getting by her wins
   // respect. Holding costs no goodwill unless it's a breach.
   claim if conduct == :yield {
