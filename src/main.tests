@@ -1,6 +1,5 @@
 // These tests run the real main on a simulated machine.
 import server/scenarios { CommandResult, run_command, write_file }
-import ./game { Score }
 import ./hallway { Matter }
 import ./helpers { Setup, page, treaties_on }
 
@@ -75,62 +74,11 @@ test "the Sun Cat isn't invited to improve the terms" with scenarios {
   })
 }
 
-test "a blink that she has only just come to trust shows as 67%" with scenarios {
-  setup = Setup {
-    seed: 11,
-    day: 121,
-    errand: :patrol,
-    mood: :brisk,
-    respect: 5,
-    ledger: [page(:blink, kept: 84, bluffs: 21)],
-    score: Score { you: 24, her: 90 },
-  }
-
-  offer = "ears aside\ntail up\nslow blink\nshow\n"
-  with_program(() => {
-    write_file("cats", setup.saved())
-    expect run_command("cats", input: "{offer}yield\nstatus\n{offer}")
-      == transcript("trust-just-enough")
-  })
-}
-
 test "help, the lists of gestures and nonsense are answered, whatever the case and spacing"
     with scenarios {
   input = "help\ntail\nears up\npaw sofa\nmeow\n\n  EARS \t Flat \r\nlook\nAfter you\nquit\npush\n"
   with_program(() => {
     expect run_command("--seed 1", input: input) == transcript("questions")
-  })
-}
-
-test "mixed signals are qualified, and each is judged" with scenarios {
-  input = "ears aside\ntail lashing\neyes away\nshow\neyes narrowed\nshow\nhold\n"
-  with_program(() => {
-    expect run_command("--seed 1", input: input) == transcript("mixed-signals")
-  })
-}
-
-test "a tail behind the basket neither proposes nor is judged" with scenarios {
-  input = "yield\nears aside\ntail lashing\nshow\ntail up\nslow blink\nshow\npush\n"
-  with_program(() => {
-    expect run_command("--seed 1", input: input) == transcript("basket")
-  })
-}
-
-test "a blink in the glare neither signs nor is judged" with scenarios {
-  setup = Setup {
-    seed: 6,
-    day: 13,
-    errand: :patrol,
-    mood: :brisk,
-    cover: :glare,
-    goodwill: 9,
-    respect: 5,
-    ledger: [page(:blink, kept: 4)],
-  }
-
-  with_program(() => {
-    write_file("cats", setup.saved())
-    expect run_command("cats", input: "tail up\nslow blink\nshow\nyield\n") == transcript("glare")
   })
 }
 

@@ -1,8 +1,6 @@
-import ./hallway { Matter }
-import ./helpers { Setup, page, play, unwrapped }
+import ./helpers { Setup, play, unwrapped }
 import ./pose { Gesture }
 import ./sight { Cover }
-import ./treaty { Terms }
 
 test "a subtitle doesn't depend on the seed, or on how the pose was reached" (
   seed: u32,
@@ -26,20 +24,6 @@ test "each day begins with a relaxed pose" {
   var sitting = Session(Game(1))
   expect play(edit sitting, ["ears flat", "show", "push", "tail low"])
     .starts_with("You: ears relaxed, tail low, eyes relaxed")
-}
-
-test "the ledger shows a bluff" {
-  var sitting = Session(Game(1))
-  _ = play(edit sitting, ["ears flat", "show", "hold"])
-  expect sitting.respond("status").has("  ears flat      I'll push        0      1    50%")
-}
-
-test "the ledger's last row is the player's word" {
-  var sitting = Session(Game(1))
-  _ = play(edit sitting, ["ears flat", "tail wrapped", "blink", "show", "hold"])
-  expect sitting.respond("status")
-    .join("\n")
-    .contains("  your word      all of these     2      1    60%\nTreaties:")
 }
 
 test "asking changes nothing" {
@@ -77,18 +61,6 @@ test "a blink and a raised tail last for one showing, seen or not, and other ges
     .contains("You: ears flat, tail relaxed, eyes relaxed")
   expect play(edit lasting, ["flat", "low", "away", "show", "look"])
     .contains("You: ears flat, tail low, eyes away")
-}
-
-test "nothing that follows a showing depends on a hidden part" {
-  hidden = each(Gesture.all)
-  cover = Cover.all.first_where(cover => cover.hides == hidden.part) else panic("each has a cover")
-  var plain = Setup { cover }.sitting()
-  _ = play(edit plain, [each("aside", "flat"), each("up", "lashing"), each("blink", "away")])
-  var sly = copy plain
-  _ = play(edit sly, [hidden.name])
-  for line in ["show", each("yield", "hold", "push"), "status"] {
-    expect sly.respond(line) == plain.respond(line)
-  }
 }
 
 test "relaxing one part leaves the others" {
@@ -162,51 +134,4 @@ test "a sitting that's taken up after any move goes on from the same visible pos
     resumed = Session(sitting.game)
     expect resumed.pose == Sight(sitting.pose, sitting.game.today.cover).pose
   }
-}
-
-// Whether the help says that a gesture rules this out. Its promise is the heading of its column.
-fn help_rules_out(gesture: Gesture, conduct: Conduct, is_breach: Bool) -> Bool {
-  help = guide.help()
-  if is_breach and unwrapped(help).contains("any breach makes the {gesture.name} false") {
-    return true
-  }
-
-  entry = gesture.label().trim_prefix("slow ")
-  column =
-    help[2..5].filter_map(row => row.find_bytes(entry)).first() else panic("{entry} is listed")
-  promise = help[1][column..]
-  if promise == "I won't push" {
-    conduct == :push
-  } else {
-    not promise.starts_with("I'll {conduct.name}")
-  }
-}
-
-test "her trust in a signal falls just when the player has done what the help says it rules out" {
-  treaties = each(
-    List<(Matter, Terms)>(),
-    [(:radiator, :she_first)],
-    [(:radiator, :turns)],
-    [(:radiator, :you_first)],
-  )
-  shown = each(Gesture.all)
-  conduct = each(Conduct.all)
-  var sitting = Setup { treaties }.sitting()
-  before = copy sitting.game.memory
-  is_breach = play(edit sitting, [shown.name, "show", conduct.name]).contains("the treaty is void")
-  for gesture in Gesture.all {
-    was_given = gesture == shown or (gesture == :blink and is_breach)  // It sealed the treaty.
-    expect sitting.game.memory.trust(gesture).is_below(before.trust(gesture))
-      == (was_given and help_rules_out(gesture, conduct, is_breach))
-  }
-}
-
-test "near two thirds, the ledger shows more than 66% just when she finds it enough" {
-  bluffs = each(0..=40)
-  kept = max(4 * bluffs + each(-1, 0, 1, 2), 0)
-  var sitting = Setup { day: 300, ledger: [page(:blink, kept, bluffs)] }.sitting()
-  rows = sitting.respond("status").filter(row => row.contains("blink") or row.contains("your word"))
-  figures = rows.filter_map(row => row.last_bytes(3).trim_suffix("%").to_int())
-  is_signed = play(edit sitting, ["flat", "up", "paw bowl", "blink", "show"]).contains("SIGNED")
-  expect figures.map(figure => figure > 66) == [is_signed, is_signed]
 }

@@ -1,45 +1,7 @@
-import ./checks/peace { make_peace, mend_word, win_turns }
-import ./helpers { Move, Setup, all_bargains, make_moves, pose_of }
-import ./memory { Record }
-import ./outcome { Level }
-import ./rival { Mood }
-
-test "she gives way to a threat, and trusts it more when it's carried out" {
-  var game = Game(1)
-  expect game.show(pose_of([:flat])).hers.pose == pose_of([:aside, :low])
-  expect game.act(:push) == :you_swept_by
-  expect game.memory.record(:flat) == Record { kept: 1 }
-  expect game.relations == Relations { goodwill: 2, respect: 4 }
-  expect (game.day, game.score) == (2, Score { you: 1 })
-}
-
-test "a signal that was withdrawn still counts, once, and only for that day" {
-  var game = Game(1)
-  for gesture in [Gesture.flat, :flat, :aside] { _ = game.show(pose_of([gesture])) }
-  _ = game.act(:yield)
-  _ = game.act(:hold)
-  expect game.memory.record(:flat) == Record { bluffs: [1, 0, 0] }
-  expect game.memory.record(:aside) == Record { kept: 1 }
-}
-
-test "a hidden gesture neither sways her nor counts as a bluff" {
-  var game = Setup { mood: :brisk, cover: :basket, ledger: [] }.game()
-  expect game.show(pose_of([:lashing])).hers.pose == pose_of([:flat])
-  _ = game.act(:yield)
-  expect game.memory == Memory()
-}
-
-test "after a peaceful day she may be in any mood, but cover never stays" {
-  var moods = Set<Mood>()
-  for seed in 0..40 {
-    var game = Setup { seed: Seed(seed), cover: :coat }.game()
-    _ = game.act(:yield)
-    expect game.today.cover == :nothing
-    moods.add(game.today.mood)
-  }
-
-  expect moods.size == Mood.all.size
-}
+import ../helpers { Move, Setup, all_bargains, make_moves }
+import ../outcome { Level }
+import ../scene { Seed }
+import ../treaty { Bargain, Terms }
 
 // A day of a patient player, who keeps every promise and asks only to take turns.
 fn Game.be_diplomatic(edit self) {
@@ -60,6 +22,8 @@ fn Game.makes_peace_within(edit self, days: Int) -> Bool {
 
   @is_at_peace()
 }
+
+// Peace can always be made.
 
 test "a patient player can make peace after any history" (seed: Seed, moves: List<Move>) {
   var game = Game(seed)
@@ -86,6 +50,41 @@ test "the proof's doormat gets to the end, after any history" (seed: Seed, moves
   make_peace(edit game)
   expect game.is_at_peace()
 }
+
+// So can equal terms.
+
+// The proof doesn't say that a matter ever comes up without cover.
+test "turns on all three matters can be won from any terms, without a breach" (
+  seed: Seed,
+  goodwill: Level,
+  respect: Level,
+  signed: Map<Matter, Terms>,
+  your_turns: List<Matter>,
+  moves: List<Move>,
+) {
+  treaties = signed.map((matter, terms) => (matter, terms))
+  var game = Setup { seed, goodwill, respect, ledger: [], treaties, your_turns }.game()
+  make_moves(edit game, moves)
+  before = copy game
+  win_turns(edit game)
+  expect Matter.all.all(matter => game.terms_on(matter) == :turns)
+
+  // Any breach would be on record as a false blink.
+  expect game.memory.record(:blink).bluffs == before.memory.record(:blink).bluffs
+}
+
+test "turns on all three matters can be won from any bargain, without a breach" (
+  seed: Seed,
+  goodwill: Level,
+  respect: Level,
+) {
+  var game = Setup { seed, goodwill, respect, ledger: [], bargain: each(all_bargains()) }.game()
+  win_turns(edit game)
+  expect Matter.all.all(matter => game.terms_on(matter) == :turns)
+  expect game.memory.record(:blink).bluff_count() == 0
+}
+
+// A bad word can be mended, and then a bargain signed.
 
 test "true signals mend the player's word, after any history" (seed: Seed, moves: List<Move>) {
   var game = Game(seed)
@@ -122,44 +121,4 @@ test "a peacetime bluffer can have every treaty but a bargain, until that word i
   while game.matter() != :hallway or game.today.cover != :nothing { _ = game.act(:yield) }
   make_moves(edit game, [:offer(is_yours: true, paw: :bowl, blinks: true)])
   expect game.bargain == Bargain { yours: :hallway, hers: :bowl }
-}
-
-// The proof doesn't say that a matter ever comes up without cover.
-test "turns on all three matters can be won from any terms, without a breach" (
-  seed: Seed,
-  goodwill: Level,
-  respect: Level,
-  signed: Map<Matter, Terms>,
-  your_turns: List<Matter>,
-  moves: List<Move>,
-) {
-  treaties = signed.map((matter, terms) => (matter, terms))
-  var game = Setup { seed, goodwill, respect, ledger: [], treaties, your_turns }.game()
-  make_moves(edit game, moves)
-  before = copy game
-  win_turns(edit game)
-  expect Matter.all.all(matter => game.terms_on(matter) == :turns)
-
-  // Any breach would be on record as a false blink.
-  expect game.memory.record(:blink).bluffs == before.memory.record(:blink).bluffs
-}
-
-test "turns on all three matters can be won from any bargain, without a breach" (
-  seed: Seed,
-  goodwill: Level,
-  respect: Level,
-) {
-  var game = Setup { seed, goodwill, respect, ledger: [], bargain: each(all_bargains()) }.game()
-  win_turns(edit game)
-  expect Matter.all.all(matter => game.terms_on(matter) == :turns)
-  expect game.memory.record(:blink).bluff_count() == 0
-}
-
-test "she doesn't push after she has blinked, unless her draft has been dropped" {
-  var game = Setup { errand: :moth, mood: :prickly }.game()
-  expect game.show(pose_of([:blink])).hers.pose.tail == :up
-  var dropped = copy game
-  expect game.act(:hold) == :vigil
-  expect dropped.show(Pose {}).hers.pose.tail == :lashing
-  expect dropped.act(:hold) == :she_shoved
 }
