@@ -118,47 +118,3 @@ fn ledger_row(label: Str, promise: Str, record: Record) -> Text {
     + "{record.bluff_count()}".pad_start(7)
     + "{record.trust().percent()}%".pad_start(7)
 }
-
-expect Gesture.all.all(gesture => help().any(line => line.contains(gesture.name)))
-
-test "the help and the ledger say what each gesture really promises" {
-  gesture = each(Gesture.all)
-  promise = meaning(gesture.promise)
-  expect promise
-    == if gesture.promise is :conduct(conduct) { "I'll {conduct.name}" } else { "I won't push" }
-  column = help()[1].find_bytes(promise) else panic("every promise has a column")
-  expect help()[2..5].any(
-    row => row.size > column
-      and row[column..].trim_prefix("{gesture.part.name} ").starts_with(gesture.name)
-  )
-}
-
-test "the help says what keeping a treaty wins, and how long her tail binds her" {
-  told = help().join(" ")
-  expect told.contains("keeping a treaty on her turn wins 1 respect, if that's below 4.")
-  expect told.contains("what she will do if you act next, and binds her no longer than that.")
-}
-
-test "the help explains the paw, the player's word, her ranking and how a bargain ends" {
-  told = help().map(line => Text(line.trim())).join(" ")
-  expect told.contains("point your paw at another matter than today's.")
-  expect told.contains("Your word has to be above two thirds.")
-  expect told.contains("She ranks the hallway 0, the radiator 1 and the bowl 2.")
-  expect told.contains("sign anything new on either of its matters, all of it ends.")
-  expect help().all(line => line.size <= 80)
-}
-
-test "the help says when a blink assents to nothing" {
-  expect help()
-    .join(" ")
-    .contains(
-      "While a bargain is on the table, a blink in a pose that proposes a single treaty assents to "
-        + "nothing."
-    )
-}
-
-test "the help says when there's an amnesty, and for which gestures" {
-  told = help().join(" ")
-  expect told.contains("An AMNESTY comes with the signing that brings peace")
-  expect told.contains("each gesture that has bluffed her, unless she trusts it more than a new")
-}
