@@ -86,10 +86,12 @@ pub fn matters() -> List<Text> {
 
 // What the player can do with one part of the body, which can always be relaxed too.
 fn menu(part: Str, verb: Str, take choices: List<Text>) -> List<Text> {
-  ["With your {part}, you can {verb}:"] + choices + [choice("{part} relaxed", "nothing")]
+  choices.insert(0, "With your {part}, you can {verb}:")
+  choices.push(choice("{part} relaxed", "nothing"))
+  choices
 }
 
-fn choice(command: Str, effect: Str) -> Text { "  {command.pad_end(15)}{effect}" }
+inline fn choice(command: Str, effect: Str) -> Text { "  {command.pad_end(15)}{effect}" }
 
 table meaning(promise: Promise) -> Str {
   :conduct(:yield) => "I'll yield"

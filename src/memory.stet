@@ -28,7 +28,8 @@ pub fn Trust.is_below(self, other: Trust) -> Bool {
 
 // Her trust in a new gesture, which is two thirds. It's the bar that a blink has to clear for a
 // treaty, the player's word for a bargain, and a gesture that has bluffed to keep its page.
-pub const initial_trust = Record {}.trust()
+const initial_trust = Record {}.trust()
+pub const initial_percent = initial_trust.percent_rounded_down()
 
 pub fn Trust.is_above_initial(self) -> Bool { initial_trust.is_below(self) }
 
@@ -41,7 +42,7 @@ pub fn Trust.percent(self) -> Int {
 
   // What clears her bar mustn't show as the same figure as the bar.
   figure = @percent_rounded_down()
-  if @is_above_initial() { max(figure, initial_trust.percent_rounded_down() + 1) } else { figure }
+  if figure == initial_percent and @is_above_initial() { figure + 1 } else { figure }
 }
 
 fn Trust.percent_rounded_down(self) -> Int { 100 * @chances / @out_of }

@@ -3,7 +3,7 @@ import ./diplomacy { Objection }
 import ./game { Game }
 import ./hallway { Matter }
 import ./layout { paragraph }
-import ./memory { initial_trust }
+import ./memory { initial_percent }
 import ./treaty { Deal, Exchange, Terms, bargain_name, proposal }
 
 table summary(terms: Terms) -> Str {
@@ -71,10 +71,10 @@ fn reason(objection: Objection, game: Game) -> Text {
     :already_in_force => "those are the terms that you already have."
     :half_in_force => "a bargain has to give each of you something new."
     :doubts_blink => "she doesn't yet trust your slow blink. It's at {game.memory.trust(:blink).percent()}%, and has to "
-      + "be above {initial_trust.percent()}%. Blink, and then don't push."
+      + "be above {initial_percent}%. Blink, and then don't push."
     :doubts_word =>
       "she remembers your bluffs. Your word is at {game.memory.word().percent()}%, and a bargain "
-        + "needs it above {initial_trust.percent()}%."
+        + "needs it above {initial_percent}%."
     :needs_goodwill(level) =>
       "she doesn't like you enough. Today those terms need goodwill {level}, and "
         + "you have {game.relations.goodwill}."
