@@ -40,3 +40,13 @@ test "help, the lists of gestures and nonsense are answered, whatever the case a
     expect run_command("--seed 1", input: input) == transcript("questions")
   })
 }
+
+const readme: [u8] = embed "../README.md"
+
+test "the README's example runs as shown" with scenarios {
+  input = "blink\nshow\nyield\nyield\nblink\nshow\nblink\nshow\n"
+  expect readme.contains("printf '{input.replace("\n", `\n`)}' | tmp/main --seed 1\n")
+  with_program(() => {
+    expect readme.contains("```text\n{run_command("--seed 1", input: input).stdout}```\n")
+  })
+}
