@@ -4,7 +4,8 @@ import ../main { transcript, with_program }
 import ../outcome { Relations }
 import ../scene { Seed }
 
-// What NOTES.md says that each ending does to goodwill and to respect, given the respect before it.
+// What README.md and NOTES.md say that each ending does to goodwill and to respect, given the
+// respect before it.
 table expected_shift(outcome: Outcome, respect: Int) -> (Int, Int) {
   :courtesies      | _     => (2, 0)
   :you_gave_way    | _     => (2, -1)
