@@ -57,6 +57,7 @@ These are the ones that neither SPEC.md nor README.md gives.
 - It calls you the Sun Cat if you go first in all three matters, and the Doormat if she does. Short of that, you are a Great Power if you go first in more matters than she does, and a Junior Partner in the opposite case. A tie is a Concert of Equals.
 
 ### Saved games
-- A gesture that was hidden or never shown isn't saved. A saved game keeps its own seed, whatever `--seed` says.
+- A game that's taken up in the middle of a day goes on from the pose that she last saw. A gesture that was hidden or never shown isn't saved.
+- A saved game keeps its own seed, whatever `--seed` says.
 - A saved game isn't whole if it lacks anything that every version has saved, or has a null in its place. What the game itself leaves out, such as a relaxed part, a draft or a bargain, may be absent, and a list may be empty.
 - If a file isn't a whole saved game, or something else changes it during play, it's left alone and the program exits with 1.

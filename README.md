@@ -105,11 +105,11 @@ and starts at two thirds. Your *word* is her trust in all your gestures, taken a
 two *gauges*, which run from 0 to 10. Goodwill is how much she likes you, and respect is how
 seriously she takes you.
 
-**A treaty says who goes first on one matter.** `tail up` proposes that you take turns. With `ears
-flat` it proposes that you always go first, and with `ears aside` that she does. A `blink` assents.
-Terms that she has blinked at are a *draft*, which lies on the table until your next pose signs it
-or lets it lapse. She needs enough goodwill and respect to sign, and says what's lacking. A day on
-which a treaty lets her go first is *her turn*, and to hold or push then breaks the treaty.
+**A treaty says who goes first on one matter.** `tail up` proposes that you take turns. With
+`ears flat` it proposes that you always go first, and with `ears aside` that she does. A `blink`
+assents. Terms that she has blinked at are a *draft*, which lies on the table until your next pose
+signs it or lets it lapse. She needs enough goodwill and respect to sign, and says what's lacking. A
+day on which a treaty lets her go first is *her turn*, and to hold or push then breaks the treaty.
 
 **A Grand Bargain is one treaty on two matters,** with one *half* for each cat. You propose it by
 pointing your paw at the second matter. On a hallway day, `ears flat`, `tail up` and `paw bowl`
@@ -147,8 +147,9 @@ that she won't push while a draft is on the table, and holds instead. Her tail, 
 never lies about what she will do if you act next.
 
 **Signing.** A treaty is made or replaced only when each cat has seen the other blink, and it has
-the terms that you both assented to. A blink assents to the draft, or to your own proposal if your
-tail is up. She leaves a draft on the table only if she is ready to sign it, and she signs only if
+the terms that you both assented to. Your blink assents to the draft, unless she sees your tail up.
+Then it assents to your own proposal, or to nothing if that's on a single matter and a bargain is on
+the table. She leaves a draft on the table only if she is ready to sign it, and she signs only if
 her trust in your blink is above two thirds. She never reopens a treaty herself. If she objects that
 goodwill or respect is lacking, it is, and the level that she needs is at most 10.
 

@@ -205,6 +205,8 @@ pub fn mend_word(edit game: Game) {
   owed = max(4 * totals.bluff_count() + 1 - totals.kept, 0)
   for paid in 0..owed {
     invariant game.talks.seen.is_empty()
+
+    // Each day adds a true signal, and no false one.
     invariant game.memory.true_count() >= totals.kept + paid
     invariant game.memory.false_count() == totals.bluff_count()
 
